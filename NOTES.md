@@ -1,0 +1,15 @@
+# Notes
+
+## Open questions about the spec
+- **An asset was read, but no sweep covered its room. Is it unchecked or misplaced?** The spec can be read both ways. It's unchecked here, since that rule has no exception, and a corridor's reader may have caught the tag through the door.
+- **An asset's own room was swept without finding it, and only the corridor's sweep read it.** It may well be behind the door, but nothing says which rooms are next to which, so it's misplaced.
+- **May a failed action be tried again?** Not here. A ticket desk that timed out may have opened the ticket anyway, so "at most once" counts attempts, and the caller is told of each failure.
+
+## Rules that must always hold
+1. An asset is reported missing exactly when some sweep covered its room and no sweep anywhere read its tag.
+2. An asset that any sweep read is never reported missing.
+3. An asset whose room no sweep covered is reported as unchecked.
+4. An asset in a covered room that was read only by sweeps of other rooms is reported as misplaced.
+5. Every asset in the register is reported, once.
+6. Actions fire for each missing asset, and for no other.
+7. No action fires twice for an asset in one reconciliation, even if it failed.

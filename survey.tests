@@ -1,0 +1,19 @@
+fn Survey.recorded_room(self, tag: Str) -> Text? { @rooms.name_of(@home_of(try @assets.find(tag))) }
+
+test "each asset is linked to its recorded room" {
+  survey = Survey.new([
+    Asset { tag: "lathe", room: "shop" },
+    Asset { tag: "scope", room: "lab" },
+    Asset { tag: "drill", room: "shop" },
+  ])
+
+  expect survey.rooms.by_id.size() == 2
+  expect survey.recorded_room("lathe") == "shop" and survey.recorded_room("drill") == "shop"
+  expect survey.recorded_room("scope") == "lab"
+  expect survey.recorded_room("kettle") is none
+}
+
+test "a register that has a tag twice is refused" {
+  register = [Asset { tag: "lathe", room: "shop" }, Asset { tag: "lathe", room: "lab" }]
+  expect Survey.new(register) fails DuplicateTag { tag: "lathe" }
+}

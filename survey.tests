@@ -1,12 +1,13 @@
 fn Survey.recorded_room(self, tag: Str) -> Text? { @rooms.name_of(@home_of(try @assets.find(tag))) }
 
 test "each asset is linked to its recorded room" {
-  survey = Survey.new([
+  register = [
     Asset { tag: "lathe", room: "shop" },
     Asset { tag: "scope", room: "lab" },
     Asset { tag: "drill", room: "shop" },
-  ])
+  ]
 
+  survey = Survey.new(register, [])
   expect survey.rooms.by_id.size() == 2
   expect survey.recorded_room("lathe") == "shop" and survey.recorded_room("drill") == "shop"
   expect survey.recorded_room("scope") == "lab"
@@ -15,5 +16,5 @@ test "each asset is linked to its recorded room" {
 
 test "a register that has a tag twice is refused" {
   register = [Asset { tag: "lathe", room: "shop" }, Asset { tag: "lathe", room: "lab" }]
-  expect Survey.new(register) fails DuplicateTag { tag: "lathe" }
+  expect Survey.new(register, []) fails DuplicateTag { tag: "lathe" }
 }

@@ -85,3 +85,21 @@ fn Survey.status_of(self, asset: Id<Asset>) -> Status {
 fn Survey.home_of(self, asset: Id<Asset>) -> Id<Room> {
   @homes.owner_of(asset) else panic("every asset is linked to its room as it's added")
 }
+
+pub fn Survey.sweeps_that_read(self, tag: Str) -> List<read Sweep> {
+  var readers = List<read Sweep>()
+  asset = @assets.find(tag) else return readers
+  for id in @reads.lefts_of(asset) { readers.push(@sweeps.at(id)) }
+  readers
+}
+
+pub fn Survey.unknown_tags(self) -> List<Text> {
+  var unknown = Set<Text>()
+  for sweep in @sweeps.values {
+    for tag in sweep.tags {
+      if @assets.find(tag) is none { _ = unknown.add(tag) }
+    }
+  }
+
+  unknown.keys()
+}

@@ -1,7 +1,10 @@
-// Reconciles an asset register with the tags that overlapping audit sweeps read.
+// Reconciles an asset register with the tags that overlapping audit sweeps read, and fires the
+// caller's actions for the assets that are missing.
 
 pub module
 
+import runs
+import ./actions
 import ./survey { Survey }
 
 pub type Asset = survey.Asset
@@ -9,22 +12,41 @@ pub type Sweep = survey.Sweep
 pub type Status = survey.Status
 pub type Finding = survey.Finding
 pub type DuplicateTag = survey.DuplicateTag
+pub type Actions = actions.Actions
+pub type ActionFailure = actions.ActionFailure
 
-pub type Reconciliation {
+// It's unique because a copy could fire for the same assets again.
+pub unique type Reconciliation {
   // One for each asset, in the register's order.
   pub readonly findings: List<Finding>,
   survey: Survey,
+  missing: List<Asset>,
+
+  // How many of `missing`, from the start, have had their actions fired.
+  fired: Size = 0,
+}
+
+// What `fire` fails with, once it has tried all that it can.
+pub data Unfinished { failures: List<ActionFailure> }
+
+Unfinished is Shown {
+  fn text(self) -> Text {
+    @failures.map(each => "{each.action} failed for {each.tag}: {each.reason}").join("; ")
+  }
 }
 
 // Merges all of an audit's sweeps. Tags and rooms are compared exactly as they're spelled.
 pub fn reconcile(register: [Asset], sweeps: [Sweep]) -> Reconciliation fails DuplicateTag {
   merged = Survey.new(register, sweeps)
-  Reconciliation { findings: merged.findings(), survey: merged }
+  findings = merged.findings()
+  Reconciliation { missing: assets_with(findings, :missing), findings, survey: merged }
 }
 
 // Returns the assets that have this status, in the register's order.
-pub fn Reconciliation.assets(self, status: Status) -> List<Asset> {
-  @findings.filter(finding => finding.status == status).map(finding => finding.asset)
+pub fn Reconciliation.assets(self, status: Status) -> List<Asset> { assets_with(@findings, status) }
+
+fn assets_with(findings: [Finding], status: Status) -> List<Asset> {
+  findings.filter(finding => finding.status == status).map(finding => finding.asset)
 }
 
 // Returns the sweeps that read a registered asset's tag, in the order they were given. Their rooms
@@ -35,3 +57,26 @@ pub fn Reconciliation.sweeps_that_read(self, tag: Str) -> List<read Sweep> {
 
 // Returns the tags that were read but aren't in the register, once each, in the order first read.
 pub fn Reconciliation.unknown_tags(self) -> List<Text> { @survey.unknown_tags() }
+
+// Fires the actions that `set_up` adds, for each missing asset in the register's order. An asset
+// only gets one turn, so an action that failed isn't tried again, even by another call.
+pub fn Reconciliation.fire(edit self, set_up: scope fn(edit Actions)) fails Unfinished {
+  failures = runs.keeping(() => {
+    var stored = Actions.new()
+    set_up(edit stored)
+    @fire_stored(stored)
+  })
+
+  if not failures.is_empty() { fail Unfinished { failures } }
+}
+
+fn Reconciliation.fire_stored(edit self, stored: Actions) -> List<ActionFailure> {
+  var failures = List<ActionFailure>()
+  while @fired < @missing.size {
+    // The turn is used up first, so that nothing an action does can lead to a second one.
+    @fired += 1
+    failures.append(stored.run_for(@missing[@fired - 1]))
+  }
+
+  failures
+}

@@ -4,6 +4,7 @@
 pub module
 
 import runs
+import tasks
 import ./actions
 import ./survey { Survey }
 
@@ -25,13 +26,24 @@ pub unique type Reconciliation {
   // How many of `missing`, from the start, have had their actions fired.
   fired: Size = 0,
 }
+  claim @fired <= @missing.size
 
 // What `fire` fails with, once it has tried all that it can.
-pub data Unfinished { failures: List<ActionFailure> }
+pub data Unfinished {
+  failures: List<ActionFailure>,
+
+  // How many missing assets haven't had their turn, because the task was canceled.
+  waiting: Size,
+}
 
 Unfinished is Shown {
   fn text(self) -> Text {
-    @failures.map(each => "{each.action} failed for {each.tag}: {each.reason}").join("; ")
+    var parts = @failures.map(each => "{each.action} failed for {each.tag}: {each.reason}")
+    if @waiting > 0 {
+      parts.push("canceled with {@waiting.with_noun("asset", "assets")} waiting")
+    }
+
+    parts.join("; ")
   }
 }
 
@@ -59,20 +71,24 @@ pub fn Reconciliation.sweeps_that_read(self, tag: Str) -> List<read Sweep> {
 pub fn Reconciliation.unknown_tags(self) -> List<Text> { @survey.unknown_tags() }
 
 // Fires the actions that `set_up` adds, for each missing asset in the register's order. An asset
-// only gets one turn, so an action that failed isn't tried again, even by another call.
-pub fn Reconciliation.fire(edit self, set_up: scope fn(edit Actions)) fails Unfinished {
+// only gets one turn, so an action that failed isn't tried again, even by another call. If the task
+// is canceled or passes its deadline, the assets that haven't had theirs wait for the next call.
+pub fn Reconciliation.fire(edit self, set_up: scope fn(edit Actions)) fails Unfinished uses tasks {
   failures = runs.keeping(() => {
     var stored = Actions.new()
     set_up(edit stored)
     @fire_stored(stored)
   })
 
-  if not failures.is_empty() { fail Unfinished { failures } }
+  waiting = @missing.size - @fired
+  if waiting > 0 or not failures.is_empty() { fail Unfinished { failures, waiting } }
 }
 
 fn Reconciliation.fire_stored(edit self, stored: Actions) -> List<ActionFailure> {
   var failures = List<ActionFailure>()
-  while @fired < @missing.size {
+
+  // A canceled task's waits all fail, so going on would waste the turn of every asset that's left.
+  while @fired < @missing.size and not tasks.is_canceled() {
     // The turn is used up first, so that nothing an action does can lead to a second one.
     @fired += 1
     failures.append(stored.run_for(@missing[@fired - 1]))

@@ -1,4 +1,5 @@
 import assetsweep { ActionFailure, Asset, Reconciliation, Sweep, Unfinished, reconcile }
+import tasks
 
 port Desk {
   open_ticket(tag: Str) within 5s -> opened | refused
@@ -92,6 +93,7 @@ test "a failed action is reported, holds up no other, and isn't tried again" {
       ActionFailure { tag: "scope", action: "ticket", reason: "NoTicket" },
       ActionFailure { tag: "drill", action: "notice", reason: "NoCustodian" },
     ],
+    waiting: 0,
   }
 
   fire(edit reconciliation)
@@ -121,4 +123,39 @@ test "when calls and replies are lost, nothing is done twice or dropped unreport
     expect Desk.done.has(all_actions[i])
       or failures.any(failure => failure.tag == tag and failure.action == action)
   }
+}
+
+fn open_ticket_slowly(asset: Asset) {
+  open_ticket(asset)
+  if tasks.sleep(1m) is not :woke { fail NoTicket {} }
+}
+
+test "a deadline leaves the remaining assets for the next call" {
+  var reconciliation = audit()
+  tasks.limit_waits(30s, () => {
+    expect reconciliation.fire(
+      actions => actions.add("ticket", open_ticket_slowly)
+    ) fails Unfinished { failures: [ActionFailure { tag: "scope", .. }], waiting: 1 }
+  })
+
+  fire(edit reconciliation)
+  expect Desk.done == ["ticket scope", "ticket drill", "tell bo drill"]
+}
+
+test "a task that's already past its deadline uses up no turn" {
+  var reconciliation = audit()
+  tasks.limit_waits(1s, () => {
+    _ = tasks.sleep(2s)
+    expect fire(edit reconciliation) fails Unfinished { failures: [], waiting: 2 }
+  })
+
+  fire(edit reconciliation)
+  expect Desk.done == all_actions
+}
+
+test "the failure's text says what's left undone" {
+  failure = ActionFailure { tag: "scope", action: "ticket", reason: "the desk is down" }
+  unfinished = Unfinished { failures: [failure], waiting: 2 }
+  expect "{unfinished}"
+    == "ticket failed for scope: the desk is down; canceled with 2 assets waiting"
 }

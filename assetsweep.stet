@@ -6,7 +6,7 @@ pub module
 import runs
 import tasks
 import ./actions
-import ./survey { Survey }
+import ./survey { Survey, has_distinct_tags, is_covered, was_read, was_read_in_its_room }
 
 pub type Asset = survey.Asset
 pub type Sweep = survey.Sweep
@@ -49,13 +49,41 @@ Unfinished is Shown {
 
 // Merges all of an audit's sweeps. Tags and rooms are compared exactly as they're spelled.
 pub fn reconcile(register: [Asset], sweeps: [Sweep]) -> Reconciliation fails DuplicateTag {
+  claim succeeds == has_distinct_tags(register)
+  claim if succeeds { result.findings.map(finding => finding.asset) == register }
+  claim if succeeds {
+    every finding in result.findings {
+      Finding { asset, status } = finding
+      is_swept = is_covered(asset.room, sweeps)
+      is_read = was_read(asset.tag, sweeps)
+      is_at_home = was_read_in_its_room(asset, sweeps)
+      (status == :missing) == (is_swept and not is_read)
+        and (status == :unchecked) == (not is_swept)
+        and (status == :found) == is_at_home
+        and (status == :misplaced) == (is_swept and is_read and not is_at_home)
+    }
+  }
+
+  // The harm, in terms of the inputs alone: nobody is chased for an asset that a reader saw.
+  claim if succeeds {
+    every sweep in sweeps {
+      every asset in result.assets(:missing) { not sweep.tags.has(asset.tag) }
+    }
+  }
+
   merged = Survey.new(register, sweeps)
   findings = merged.findings()
   Reconciliation { missing: assets_with(findings, :missing), findings, survey: merged }
 }
 
 // Returns the assets that have this status, in the register's order.
-pub fn Reconciliation.assets(self, status: Status) -> List<Asset> { assets_with(@findings, status) }
+pub fn Reconciliation.assets(self, status: Status) -> List<Asset> {
+  claim every asset: Asset {
+    result.has(asset) == @findings.has(Finding { asset, status })
+  }
+
+  assets_with(@findings, status)
+}
 
 fn assets_with(findings: [Finding], status: Status) -> List<Asset> {
   findings.filter(finding => finding.status == status).map(finding => finding.asset)

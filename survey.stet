@@ -25,7 +25,7 @@ DuplicateTag is Shown {
 }
 
 // The flag saves listing a room's sweeps again for each of its assets.
-type Room { is_covered: Bool = false }
+type Room { name: Text, is_covered: Bool = false }
 
 // `rooms` has only those that the register names, since covering any other settles nothing.
 pub type Survey {
@@ -40,29 +40,152 @@ pub type Survey {
   claim @covers.joins(@sweeps, @rooms.by_id)
   claim @reads.joins(@sweeps, @assets.by_id)
 
+  // An asset is found by its tag, and a room by its name.
+  claim every id: Id<Asset> {
+    if @assets.has(id) { @assets.find(@assets.at(id).tag) == id }
+  }
+  claim every tag: Text {
+    if @assets.find(tag) is some(id) { @assets.at(id).tag == tag }
+  }
+  claim every id: Id<Room> {
+    if @rooms.has(id) { @rooms.find(@rooms.at(id).name) == id }
+  }
+  claim every name: Text {
+    if @rooms.find(name) is some(id) { @rooms.at(id).name == name }
+  }
+
+  // The links say just what the register and the sweeps do.
+  claim every id: Id<Asset> {
+    if @assets.has(id) {
+      @homes.owner_of(id) is some(room)
+        and @rooms.has(room)
+        and @rooms.at(room).name == @assets.at(id).room
+    }
+  }
+  claim every sweep: Id<Sweep> {
+    every room: Id<Room> {
+      if @sweeps.has(sweep) and @rooms.has(room) {
+        @covers.has(sweep, room) == @sweeps.at(sweep).rooms.has(@rooms.at(room).name)
+      }
+    }
+  }
+  claim every sweep: Id<Sweep> {
+    every asset: Id<Asset> {
+      if @sweeps.has(sweep) and @assets.has(asset) {
+        @reads.has(sweep, asset) == @sweeps.at(sweep).tags.has(@assets.at(asset).tag)
+      }
+    }
+  }
+  claim every room: Id<Room> {
+    if @rooms.has(room) {
+      @rooms.at(room).is_covered == is_covered(@rooms.at(room).name, @sweeps.values)
+    }
+  }
+
+pub spec fn is_covered(room: Text, sweeps: [Sweep]) -> Bool {
+  any sweep in sweeps { sweep.rooms.has(room) }
+}
+
+pub spec fn was_read(tag: Text, sweeps: [Sweep]) -> Bool {
+  any sweep in sweeps { sweep.tags.has(tag) }
+}
+
+pub spec fn was_read_in_its_room(asset: Asset, sweeps: [Sweep]) -> Bool {
+  any sweep in sweeps { sweep.rooms.has(asset.room) and sweep.tags.has(asset.tag) }
+}
+
+pub spec fn has_distinct_tags(assets: [Asset]) -> Bool {
+  every j in 0..assets.size {
+    every i in 0..j { assets[i].tag != assets[j].tag }
+  }
+}
+
+pub spec fn is_right(status: Status, asset: Asset, sweeps: [Sweep]) -> Bool {
+  match status {
+    :found => was_read_in_its_room(asset, sweeps)
+    :misplaced => is_covered(asset.room, sweeps)
+      and was_read(asset.tag, sweeps)
+      and not was_read_in_its_room(asset, sweeps)
+    :missing => is_covered(asset.room, sweeps) and not was_read(asset.tag, sweeps)
+    :unchecked => not is_covered(asset.room, sweeps)
+  }
+}
+
+pub spec fn Survey.register(self) -> [Asset] { @assets.by_id.values }
+pub spec fn Survey.all_sweeps(self) -> [Sweep] { @sweeps.values }
+
 pub fn Survey.new(register: [Asset], sweeps: [Sweep]) -> Survey fails DuplicateTag {
+  claim succeeds == has_distinct_tags(register)
+  claim if succeeds {
+    result.register() == register and result.all_sweeps() == sweeps
+  }
+
   var survey = Survey {}
-  for asset in register { survey.add_asset(asset) }
-  for sweep in sweeps { survey.add_sweep(sweep) }
+  for at, asset in register {
+    invariant survey.register() == register[..at] and survey.all_sweeps().is_empty()
+    invariant has_distinct_tags(register[..at])
+
+    survey.add_asset(asset)
+  }
+
+  for at, sweep in sweeps {
+    invariant survey.register() == register and survey.all_sweeps() == sweeps[..at]
+
+    survey.add_sweep(sweep)
+  }
+
   survey
 }
 
 fn Survey.add_asset(edit self, asset: Asset) fails DuplicateTag {
+  // The sweeps that were already there wouldn't be linked to it.
+  proved require @sweeps.values.is_empty()
+  claim fails == any other in (old self).register() { other.tag == asset.tag }
+  claim if succeeds { @register() == (old self).register() + [asset] }
+
   id = @assets.add(asset.tag, asset) else fail DuplicateTag { tag: asset.tag }
-  room = @rooms.find_or_add_by(asset.room, _ => Room {})
+  room = @rooms.find_or_add_by(asset.room, _ => Room { name: asset.room })
   @homes.put(room, id)
 }
 
-// A sweep is only linked to the assets and rooms that are already there.
 fn Survey.add_sweep(edit self, sweep: Sweep) {
+  claim @all_sweeps() == (old self).all_sweeps() + [sweep]
+
   id = @sweeps.add(sweep)
-  for name in sweep.rooms {
+  for at, name in sweep.rooms {
+    invariant every key: Text { @rooms.find(key) == (old @rooms).find(key) }
+    invariant every room: Id<Room> { @rooms.has(room) == (old @rooms).has(room) }
+    invariant every room: Id<Room> {
+      if @rooms.has(room) {
+        before = (old @rooms).at(room)
+        @rooms.at(room).name == before.name
+          and @rooms.at(room).is_covered
+            == (before.is_covered or sweep.rooms[..at].has(before.name))
+      }
+    }
+
+    invariant every other: Id<Sweep> {
+      every room: Id<Room> {
+        @covers.has(other, room)
+          == ((old @covers).has(other, room)
+            or (other == id and @rooms.has(room) and sweep.rooms[..at].has(@rooms.at(room).name)))
+      }
+    }
+
     room = @rooms.find(name) else continue
     _ = @covers.add(id, room, ())
     @rooms.at(room).is_covered = true
   }
 
-  for tag in sweep.tags {
+  for at, tag in sweep.tags {
+    invariant every other: Id<Sweep> {
+      every asset: Id<Asset> {
+        @reads.has(other, asset)
+          == ((old @reads).has(other, asset)
+            or (other == id and @assets.has(asset) and sweep.tags[..at].has(@assets.at(asset).tag)))
+      }
+    }
+
     asset = @assets.find(tag) else continue
     _ = @reads.add(id, asset, ())
   }
@@ -70,14 +193,30 @@ fn Survey.add_sweep(edit self, sweep: Sweep) {
 
 // Returns a finding for each asset, in the register's order.
 pub fn Survey.findings(self) -> List<Finding> {
-  @assets.by_id.ids().map(id => Finding { asset: @assets.at(id), status: @status_of(id) })
+  claim result.size == @register().size
+  claim every i, finding in result {
+    finding.asset == @register()[i] and is_right(finding.status, finding.asset, @all_sweeps())
+  }
+
+  List.filled_by(@assets.by_id.size(), position => {
+    id = @assets.by_id.id_at(position)
+    Finding { asset: @assets.at(id), status: @status_of(id) }
+  })
 }
 
 fn Survey.status_of(self, asset: Id<Asset>) -> Status {
+  proved require @assets.has(asset)
+  claim is_right(result, @assets.at(asset), @all_sweeps())
+
   room = @home_of(asset)
   if not @rooms.at(room).is_covered { return :unchecked }
 
   readers = @reads.lefts_of(asset)
+  prove every i, sweep in @sweeps.values {
+    id = @sweeps.id_at(i)
+    @sweeps.at(id) == sweep and readers.has(id) == sweep.tags.has(@assets.at(asset).tag)
+  }
+
   if readers.is_empty() { return :missing }
   if readers.any(sweep => @covers.has(sweep, room)) { :found } else { :misplaced }
 }

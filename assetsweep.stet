@@ -27,6 +27,13 @@ pub unique type Reconciliation {
   fired: Size = 0,
 }
   claim @fired <= @missing.size
+  claim every asset: Asset {
+    @missing.has(asset) == @findings.has(Finding { asset, status: :missing })
+  }
+  claim has_distinct_tags(@missing)
+  claim every pub method {
+    @findings == old @findings and @missing == old @missing and @fired >= old @fired
+  }
 
 // What `fire` fails with, once it has tried all that it can.
 pub data Unfinished {
@@ -50,6 +57,7 @@ Unfinished is Shown {
 // Merges all of an audit's sweeps. Tags and rooms are compared exactly as they're spelled.
 pub fn reconcile(register: [Asset], sweeps: [Sweep]) -> Reconciliation fails DuplicateTag {
   claim succeeds == has_distinct_tags(register)
+  claim if succeeds { result.fired == 0 }
   claim if succeeds { result.findings.map(finding => finding.asset) == register }
   claim if succeeds {
     every finding in result.findings {
@@ -102,6 +110,20 @@ pub fn Reconciliation.unknown_tags(self) -> List<Text> { @survey.unknown_tags() 
 // only gets one turn, so an action that failed isn't tried again, even by another call. If the task
 // is canceled or passes its deadline, the assets that haven't had theirs wait for the next call.
 pub fn Reconciliation.fire(edit self, set_up: scope fn(edit Actions)) fails Unfinished uses tasks {
+  // It gives a turn to just the assets that `fired` moves past. That never moves back, and no tag
+  // is in `missing` twice, so no asset gets two.
+  claim Actions.run_for.calls.size == @fired - old @fired
+  claim before Actions.run_for(_, asset) {
+    (old @missing).get(old @fired + Actions.run_for.calls.size) == asset
+  }
+
+  claim if succeeds { @fired == @missing.size }
+
+  // The harm: no ticket is opened for an asset that isn't missing.
+  claim before Actions.run_for(_, asset) {
+    (old @findings).has(Finding { asset, status: :missing })
+  }
+
   failures = runs.keeping(() => {
     var stored = Actions.new()
     set_up(edit stored)

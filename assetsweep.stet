@@ -3,6 +3,8 @@
 
 pub module
 
+must only panic explicitly
+
 import runs
 import tasks
 import ./actions
@@ -117,32 +119,32 @@ pub fn Reconciliation.fire(edit self, set_up: scope fn(edit Actions)) fails Unfi
     (old @missing).get(old @fired + Actions.run_for.calls.size) == asset
   }
 
-  claim if succeeds { @fired == @missing.size }
+  // Only a cancel leaves an asset waiting, and the caller is told.
+  claim @fired == @missing.size or (fails and should_stop returned true)
 
   // The harm: no ticket is opened for an asset that isn't missing.
   claim before Actions.run_for(_, asset) {
     (old @findings).has(Finding { asset, status: :missing })
   }
 
-  failures = runs.keeping(() => {
+  runs.keeping(() => {
     var stored = Actions.new()
     set_up(edit stored)
     @fire_stored(stored)
   })
-
-  waiting = @missing.size - @fired
-  if waiting > 0 or not failures.is_empty() { fail Unfinished { failures, waiting } }
 }
 
-fn Reconciliation.fire_stored(edit self, stored: Actions) -> List<ActionFailure> {
+fn Reconciliation.fire_stored(edit self, stored: Actions) fails Unfinished {
   var failures = List<ActionFailure>()
-
-  // A canceled task's waits all fail, so going on would waste the turn of every asset that's left.
-  while @fired < @missing.size and not tasks.is_canceled() {
+  while @fired < @missing.size and not should_stop() {
     // The turn is used up first, so that nothing an action does can lead to a second one.
     @fired += 1
     failures.append(stored.run_for(@missing[@fired - 1]))
   }
 
-  failures
+  waiting = @missing.size - @fired
+  if waiting > 0 or not failures.is_empty() { fail Unfinished { failures, waiting } }
 }
+
+// A canceled task's waits all fail, so going on would waste the turn of every asset that's left.
+fn should_stop() -> Bool { tasks.is_canceled() }

@@ -159,3 +159,13 @@ test "the failure's text says what's left undone" {
   expect "{unfinished}"
     == "ticket failed for scope: the desk is down; canceled with 2 assets waiting"
 }
+
+test "two reconciliations that fire at the same time each keep their own turns" {
+  var audits = List.filled_by(2, _ => audit())
+  tasks.each(edit audits, (_, edit reconciliation) => {
+    reconciliation.fire(actions => actions.add("ticket", open_ticket_slowly))
+    fire(edit reconciliation)
+  })
+
+  expect Desk.done == ["ticket scope", "ticket scope", "ticket drill", "ticket drill"]
+}

@@ -13,3 +13,10 @@
 5. Every asset in the register is reported, once.
 6. Actions fire for each missing asset, and for no other.
 7. No action fires twice for an asset in one reconciliation, even if it failed.
+
+## Other rules
+- There's no list of valid rooms. A sweep may cover one that has no assets, such as a corridor.
+- A sweep's name is only a label. A sweep, room or tag that's given twice changes no status.
+- A sweep that covered no room still counts as having read its tags.
+- An asset's turn is used up once it starts. A cancel in the middle of it doesn't save its other actions for later: they're tried at once, and their failures are reported.
+- A call of `fire` that adds no actions still uses up the turns.

@@ -17,6 +17,8 @@ internal fn Actions.new() -> Actions { Actions { stored: [] } }
 pub fn Actions.add<E: Shown>(edit self, name: Str, action: concurrent fn(Asset) fails E) {
   from action
 
+  claim @stored.size == old @stored.size + 1 and (old @stored).is_prefix_of(@stored)
+
   @stored.push(Action {
     run: asset => action(asset) catch cause {
       fail ActionFailure { tag: asset.tag, action: name, reason: "{cause}" }
@@ -24,12 +26,30 @@ pub fn Actions.add<E: Shown>(edit self, name: Str, action: concurrent fn(Asset) 
   })
 }
 
-// Tries each action once, even if an earlier one failed, and returns the failures.
+// Tries each action once, even if an earlier one failed or the task is canceled, and returns the
+// failures.
 internal fn Actions.run_for(self, asset: Asset) -> List<ActionFailure> {
+  claim Actions.attempt.calls.size == @stored.size
+  claim before Actions.attempt(_, position, target) {
+    position == Actions.attempt.calls.size and target == asset
+  }
+
+  // It returns just the failures that there were, in order.
+  claim result == Actions.attempt.calls.filter_map(call => call.result else none)
+
   var failures = List<ActionFailure>()
-  for action in @stored {
-    action.run(asset) catch failure { failures.push(failure) }
+  for position in 0..@stored.size {
+    if @attempt(position, asset) is some(failure) { failures.push(failure) }
   }
 
   failures
+}
+
+// Runs one action, and returns its failure if it has one. A claim can't name the calls of a stored
+// function, so the claims count this one's. Don't run an action anywhere else.
+fn Actions.attempt(self, position: Size, asset: Asset) -> ActionFailure? {
+  proved require position < @stored.size
+
+  @stored[position].run(asset) catch failure { return failure }
+  none
 }

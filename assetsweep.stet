@@ -18,6 +18,11 @@ pub type DuplicateTag = survey.DuplicateTag
 pub type Actions = actions.Actions
 pub type ActionFailure = actions.ActionFailure
 
+// Actions run only in a turn, and only `fire` gives turns, so its claims cover any method that's
+// added later.
+claim never uses Actions.attempt except [Actions.run_for]
+claim never uses Actions.run_for except [Reconciliation.fire]
+
 // It's unique because a copy could fire for the same assets again.
 pub unique type Reconciliation {
   // One for each asset, in the register's order.
@@ -123,7 +128,7 @@ pub fn Reconciliation.fire(edit self, set_up: scope fn(edit Actions)) fails Unfi
   claim @fired == @missing.size or (fails and should_stop returned true)
 
   // The harm: no ticket is opened for an asset that isn't missing.
-  claim before Actions.run_for(_, asset) {
+  claim before Actions.attempt(_, _, asset) {
     (old @findings).has(Finding { asset, status: :missing })
   }
 

@@ -127,6 +127,17 @@ pub fn Reconciliation.fire(edit self, set_up: scope fn(edit Actions)) fails Unfi
   // Only a cancel leaves an asset waiting, and the caller is told.
   claim @fired == @missing.size or (fails and should_stop returned true)
 
+  // No turn is started without a fresh look for a cancel.
+  claim before Actions.run_for(_, _) {
+    last should_stop returned false and after Actions.run_for returned _ { should_stop called }
+  }
+
+  // It fails exactly when something is left undone, and says just what.
+  claim succeeds == (@fired == @missing.size and failures_so_far().is_empty())
+  claim if fails Unfinished { failures, waiting } {
+    failures == failures_so_far() and waiting == @missing.size - @fired
+  }
+
   // The harm: no ticket is opened for an asset that isn't missing.
   claim before Actions.attempt(_, _, asset) {
     (old @findings).has(Finding { asset, status: :missing })
@@ -137,6 +148,11 @@ pub fn Reconciliation.fire(edit self, set_up: scope fn(edit Actions)) fails Unfi
     set_up(edit stored)
     @fire_stored(stored)
   })
+}
+
+// The failures of this call's turns, in order.
+spec fn failures_so_far() -> [ActionFailure] {
+  Actions.run_for.calls.flat_map(call => call.result else [])
 }
 
 fn Reconciliation.fire_stored(edit self, stored: Actions) fails Unfinished {

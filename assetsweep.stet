@@ -8,7 +8,9 @@ must only panic explicitly
 import runs
 import tasks
 import ./actions
-import ./survey { Survey, has_distinct_tags, is_covered, was_read, was_read_in_its_room }
+import ./survey {
+  Survey, has_distinct_tags, is_covered, is_registered, was_read, was_read_in_its_room,
+}
 
 pub type Asset = survey.Asset
 pub type Sweep = survey.Sweep
@@ -38,6 +40,7 @@ pub unique type Reconciliation {
     @missing.has(asset) == @findings.has(Finding { asset, status: :missing })
   }
   claim has_distinct_tags(@missing)
+  claim every pub method { identical(@survey, old @survey) }
   claim every pub method {
     @findings == old @findings and @missing == old @missing and @fired >= old @fired
   }
@@ -65,6 +68,10 @@ Unfinished is Shown {
 pub fn reconcile(register: [Asset], sweeps: [Sweep]) -> Reconciliation fails DuplicateTag {
   claim succeeds == has_distinct_tags(register)
   claim if succeeds { result.fired == 0 }
+  claim if succeeds {
+    result.survey.register() == register and result.survey.all_sweeps() == sweeps
+  }
+
   claim if succeeds { result.findings.map(finding => finding.asset) == register }
   claim if succeeds {
     every finding in result.findings {
@@ -107,11 +114,25 @@ fn assets_with(findings: [Finding], status: Status) -> List<Asset> {
 // Returns the sweeps that read a registered asset's tag, in the order they were given. Their rooms
 // are where to look for one that's misplaced.
 pub fn Reconciliation.sweeps_that_read(self, tag: Str) -> List<read Sweep> {
+  claim every sweep: Sweep {
+    is_a_reader = @survey.all_sweeps().has(sweep) and sweep.tags.has(tag)
+    result.has(sweep) == (is_a_reader and is_registered(tag, @survey.register()))
+  }
+
   @survey.sweeps_that_read(tag)
 }
 
 // Returns the tags that were read but aren't in the register, once each, in the order first read.
-pub fn Reconciliation.unknown_tags(self) -> List<Text> { @survey.unknown_tags() }
+pub fn Reconciliation.unknown_tags(self) -> List<Text> {
+  claim every tag: Text {
+    result.has(tag)
+      == (was_read(tag, @survey.all_sweeps()) and not is_registered(tag, @survey.register()))
+  }
+
+  claim result.all_distinct(tag => tag)
+
+  @survey.unknown_tags()
+}
 
 // Fires the actions that `set_up` adds, for each missing asset in the register's order. An asset
 // only gets one turn, so an action that failed isn't tried again, even by another call. If the task

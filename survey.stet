@@ -94,6 +94,10 @@ pub spec fn was_read_in_its_room(asset: Asset, sweeps: [Sweep]) -> Bool {
   any sweep in sweeps { sweep.rooms.has(asset.room) and sweep.tags.has(asset.tag) }
 }
 
+pub spec fn is_registered(tag: Text, register: [Asset]) -> Bool {
+  any asset in register { asset.tag == tag }
+}
+
 pub spec fn has_distinct_tags(assets: [Asset]) -> Bool {
   every j in 0..assets.size {
     every i in 0..j { assets[i].tag != assets[j].tag }
@@ -226,19 +230,65 @@ fn Survey.home_of(self, asset: Id<Asset>) -> Id<Room> {
 }
 
 pub fn Survey.sweeps_that_read(self, tag: Str) -> List<read Sweep> {
+  claim every sweep: Sweep {
+    result.has(sweep)
+      == (is_registered(tag, @register()) and @all_sweeps().has(sweep) and sweep.tags.has(tag))
+  }
+
+  proof finds_just_the_registered(self)
+
   var readers = List<read Sweep>()
   asset = @assets.find(tag) else return readers
-  for id in @reads.lefts_of(asset) { readers.push(@sweeps.at(id)) }
+  ids = @reads.lefts_of(asset)
+  prove every i, sweep in @sweeps.values {
+    id = @sweeps.id_at(i)
+    @sweeps.at(id) == sweep and ids.has(id) == sweep.tags.has(tag)
+  }
+
+  for at, id in ids {
+    invariant readers.size == at and every i in 0..at { readers[i] == @sweeps.at(ids[i]) }
+
+    readers.push(@sweeps.at(id))
+  }
+
   readers
 }
 
 pub fn Survey.unknown_tags(self) -> List<Text> {
+  claim every tag: Text {
+    result.has(tag) == (was_read(tag, @all_sweeps()) and not is_registered(tag, @register()))
+  }
+
+  claim result.all_distinct(tag => tag)
+
+  proof finds_just_the_registered(self)
+
   var unknown = Set<Text>()
-  for sweep in @sweeps.values {
-    for tag in sweep.tags {
+  for done, sweep in @sweeps.values {
+    invariant every other: Text {
+      unknown.has(other)
+        == (@assets.find(other) is none and was_read(other, @sweeps.values[..done]))
+    }
+
+    for at, tag in sweep.tags {
+      invariant every other: Text {
+        is_seen = was_read(other, @sweeps.values[..done]) or sweep.tags[..at].has(other)
+        unknown.has(other) == (@assets.find(other) is none and is_seen)
+      }
+
       if @assets.find(tag) is none { _ = unknown.add(tag) }
     }
   }
 
   unknown.keys()
+}
+
+proof fn finds_just_the_registered(survey: Survey) {
+  claim every tag: Text {
+    (survey.assets.find(tag) is not none) == is_registered(tag, survey.register())
+  }
+
+  prove every i, asset in survey.register() {
+    survey.assets.at(survey.assets.by_id.id_at(i)) == asset
+  }
 }

@@ -9,7 +9,7 @@ import runs
 import tasks
 import ./actions
 import ./survey {
-  Survey, has_distinct_tags, is_covered, is_registered, was_read, was_read_in_its_room,
+  Survey, has_distinct_tags, is_covered, is_registered, is_repeated, was_read, was_read_in_its_room,
 }
 
 pub type Asset = survey.Asset
@@ -40,6 +40,7 @@ pub unique type Reconciliation {
     @missing.has(asset) == @findings.has(Finding { asset, status: :missing })
   }
   claim has_distinct_tags(@missing)
+  claim @missing == in_order_with(@findings, :missing)
   claim every pub method { identical(@survey, old @survey) }
   claim every pub method {
     @findings == old @findings and @missing == old @missing and @fired >= old @fired
@@ -67,6 +68,7 @@ Unfinished is Shown {
 // Merges all of an audit's sweeps. Tags and rooms are compared exactly as they're spelled.
 pub fn reconcile(register: [Asset], sweeps: [Sweep]) -> Reconciliation fails DuplicateTag {
   claim succeeds == has_distinct_tags(register)
+  claim if fails DuplicateTag { tag } { is_repeated(tag, register) }
   claim if succeeds { result.fired == 0 }
   claim if succeeds {
     result.survey.register() == register and result.survey.all_sweeps() == sweeps
@@ -104,10 +106,19 @@ pub fn Reconciliation.assets(self, status: Status) -> List<Asset> {
     result.has(asset) == @findings.has(Finding { asset, status })
   }
 
+  claim result == in_order_with(@findings, status)
+
   assets_with(@findings, status)
 }
 
+// What `assets_with` has to return. It's kept apart from that, so that one slip can't change both.
+spec fn in_order_with(findings: [Finding], status: Status) -> [Asset] {
+  findings.filter(finding => finding.status == status).map(finding => finding.asset)
+}
+
 fn assets_with(findings: [Finding], status: Status) -> List<Asset> {
+  claim result == in_order_with(findings, status)
+
   findings.filter(finding => finding.status == status).map(finding => finding.asset)
 }
 

@@ -98,6 +98,10 @@ pub spec fn is_registered(tag: Text, register: [Asset]) -> Bool {
   any asset in register { asset.tag == tag }
 }
 
+pub spec fn is_repeated(tag: Text, register: [Asset]) -> Bool {
+  any j in 0..register.size { register[j].tag == tag and is_registered(tag, register[..j]) }
+}
+
 pub spec fn has_distinct_tags(assets: [Asset]) -> Bool {
   every j in 0..assets.size {
     every i in 0..j { assets[i].tag != assets[j].tag }
@@ -120,6 +124,7 @@ pub spec fn Survey.all_sweeps(self) -> [Sweep] { @sweeps.values }
 
 pub fn Survey.new(register: [Asset], sweeps: [Sweep]) -> Survey fails DuplicateTag {
   claim succeeds == has_distinct_tags(register)
+  claim if fails DuplicateTag { tag } { is_repeated(tag, register) }
   claim if succeeds {
     result.register() == register and result.all_sweeps() == sweeps
   }

@@ -42,6 +42,13 @@ test "a register that has a tag twice is refused, even if the rows are the same"
   expect reconcile([scope, scope], []) fails DuplicateTag { tag: "scope" }
 }
 
+test "the refusal names the tag that's repeated" {
+  register = ["lathe", "scope", "drill", "scope", "fan"].map(tag => Asset { tag, room: "lab" })
+  expect reconcile(register, []) fails DuplicateTag { tag: "scope" }
+  expect "{DuplicateTag { tag: "scope" }}"
+    == "the register has more than one asset with the tag scope"
+}
+
 // With so few names, generated sweeps often overlap and repeat themselves. The register never has
 // the tag `stray` or the room `hall`.
 type Tag = scope | lathe | drill | stray

@@ -160,6 +160,13 @@ test "the failure's text says what's left undone" {
     == "ticket failed for scope: the desk is down; canceled with 2 assets waiting"
 }
 
+test "the failure's text leaves out no failure, and no waiting asset" {
+  failures = List.filled_by(30, i => ActionFailure { tag: "t{i}", action: "a{i}", reason: "r{i}" })
+  expect "{Unfinished { failures, waiting: 0 }}"
+    == List.filled_by(30, i => "a{i} failed for t{i}: r{i}").join("; ")
+  expect "{Unfinished { failures: [], waiting: 1 }}" == "canceled with 1 asset waiting"
+}
+
 test "two reconciliations that fire at the same time each keep their own turns" {
   var audits = List.filled_by(2, _ => audit())
   tasks.each(edit audits, (_, edit reconciliation) => {

@@ -96,6 +96,12 @@ test "a cancel in the middle of a turn doesn't drop the asset's other actions" {
   expect Attempts.all()[4..] == ["a0 drill"]
 }
 
+test "a deadline that's close but hasn't passed stops nothing" {
+  var reconciliation = all_missing(["scope", "drill"])
+  tasks.limit_waits(1ms, () => fire(edit reconciliation, [:works]))
+  expect Attempts.all() == ["a0 scope", "a0 drill"]
+}
+
 test "two actions with the same name both run" {
   var reconciliation = all_missing(["scope"])
   reconciliation.fire(actions => {

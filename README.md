@@ -56,11 +56,26 @@ An action may use ports, wait and fail. A failure holds up no other action, and 
 A million assets and 20,000 sweeps take about 2 s and 700 MB in an optimized build (bench/large.stet). A development build slows down sharply past some tens of thousands.
 
 ## What's proved
-- A register is refused exactly when it has a tag twice. Otherwise each asset is reported once, with the status in the table above. So an asset that any sweep read is never missing.
-- `assets(status)` has just the assets with that status.
-- Only missing assets get a turn at the actions, and none gets two, however often `fire` is called. Every one has had its turn when `fire` ends, unless it was canceled, and then it fails.
+- A register is refused exactly when it has a tag twice, and the refusal names such a tag. Otherwise each asset is reported once, in the register's order, with the status in the table above. So an asset that any sweep read is never missing.
+- `assets(status)` has just the assets with that status, in the register's order.
+- `sweeps_that_read` has just the sweeps that read a registered asset, whatever its status. `unknown_tags` has just the tags that some sweep read and the register lacks, once each. Firing changes none of these answers.
+- Only missing assets get a turn at the actions, in the register's order, and none gets two, however often `fire` is called. No other call gives turns.
+- Adding an action keeps those before it. A turn attempts each stored action once, in order, even if one fails or the task is canceled.
+- `fire` looks for a cancel before each turn, and starts none once it has seen one. Nothing else leaves an asset waiting.
+- `fire` fails exactly when an attempt failed or an asset is left waiting. `Unfinished` then has every failure, in order, and the number waiting.
+
+## Where the proofs stop
+- They count *attempts*, which are calls of `Actions.attempt`, since a claim can't name the calls of a stored function. That an attempt runs your function is only tested. So is noticing a cancel, which is the one line of `should_stop`.
+- They don't cover what your actions do. If one panics or never returns, the rest aren't run and no failure is reported.
+- Those about `add` and `fire` are made for the actions in this project, and are about one `Reconciliation`. They don't count what an action does by calling `fire` on another.
+- They assume the claims of Stet's standard library, such as idmap's.
 
 ## What's only tested
-- That a turn runs each action once, in order, and that every failure is reported, even when calls and replies are lost.
-- That a deadline stops the firing.
-- `sweeps_that_read` and `unknown_tags`.
+- That the actions that you add are the ones that the turns get, and that an attempt calls its action once, with the asset, and reports its failure under the right tag and name. That's tested against a plain queue, with cancels, and when calls and replies are lost.
+- That a deadline, or a cancel from another task, is noticed, and not before it happens.
+- The order of `sweeps_that_read` and `unknown_tags`, and that a sweep is listed once each time it was given. Both are compared with a plain search.
+- The text of the failures.
+- That a `Reconciliation` can't be copied, which the compiler enforces, and that a million assets get the right answers.
+
+## What's checked at run time
+- That an asset is linked to its room, as its status is worked out. This is the package's only `panic`, and every asset is proved to have that link.

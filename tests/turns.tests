@@ -96,6 +96,21 @@ test "a cancel in the middle of a turn doesn't drop the asset's other actions" {
   expect Attempts.all()[4..] == ["a0 drill"]
 }
 
+test "a cancel from another task is noticed even if no action waits" {
+  count = 500
+  var reconciliation = all_missing(List.filled_by(count, i => "tag {i}"))
+  outcome =
+    tasks.cancel_when(() => outcome_of(edit reconciliation, [:works]), () => _ = tasks.sleep(0s))
+
+  served = Attempts.all().size
+  expect served < count
+  expect outcome == Unfinished { failures: [], waiting: count - served }
+
+  // The next call serves just the rest.
+  fire(edit reconciliation, [:works])
+  expect Attempts.all() == List.filled_by(count, i => "a0 tag {i}")
+}
+
 test "a deadline that's close but hasn't passed stops nothing" {
   var reconciliation = all_missing(["scope", "drill"])
   tasks.limit_waits(1ms, () => fire(edit reconciliation, [:works]))

@@ -51,6 +51,8 @@ Tags and rooms are compared exactly, so give them the same case and spacing in t
 
 An action may use ports, wait and fail. A failure holds up no other action, and isn't retried. Once it has tried them all, `fire` fails with `Unfinished`, which lists each failure. If its task is canceled or passes a deadline, it stops before the next asset, and `Unfinished` says how many are waiting. Calling `fire` again serves only those.
 
+Other tasks may run between two assets, even if your actions never wait. So `fire` counts as a wait, and can't be called inside a shared value's method.
+
 "At most once" is for one `Reconciliation`, which lives in memory and can't be copied. Calling `reconcile` again, as after a restart, makes a new one that fires afresh.
 
 A million assets and 20,000 sweeps take about 2 s and 700 MB in an optimized build (bench/large.stet). A development build slows down sharply past some tens of thousands.
@@ -72,7 +74,7 @@ A million assets and 20,000 sweeps take about 2 s and 700 MB in an optimized bui
 
 ## What's only tested
 - That the actions that you add are the ones that the turns get, and that an attempt calls its action once, with the asset, and reports its failure under the right tag and name. That's tested against a plain queue, with cancels, and when calls and replies are lost.
-- That a deadline, or a cancel from another task, is noticed, and not before it happens.
+- That a deadline, or a cancel from another task, is noticed, and not before it happens, even if no action waits.
 - The order of `sweeps_that_read` and `unknown_tags`, and that a sweep is listed once each time it was given. Both are compared with a plain search.
 - The text of the failures.
 - That a `Reconciliation` can't be copied, which the compiler enforces, and that a million assets get the right answers.

@@ -200,4 +200,5 @@ fn Reconciliation.fire_stored(edit self, stored: Actions) fails Unfinished {
 }
 
 // A canceled task's waits all fail, so going on would waste the turn of every asset that's left.
-fn should_stop() -> Bool { tasks.is_canceled() }
+// It yields since another task's cancel only arrives at a wait, and the actions may never wait.
+fn should_stop() -> Bool { not tasks.yield_now() }

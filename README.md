@@ -61,7 +61,7 @@ A million assets and 20,000 sweeps take about 2 s and 700 MB in an optimized bui
 - A register is refused exactly when it has a tag twice, and the refusal names such a tag. Otherwise each asset is reported once, in the register's order, with the status in the table above. So an asset that any sweep read is never missing.
 - `assets(status)` has just the assets with that status, in the register's order.
 - `sweeps_that_read` has just the sweeps that read a registered asset, whatever its status. `unknown_tags` has just the tags that some sweep read and the register lacks, once each. Firing changes none of these answers.
-- Only missing assets get a turn at the actions, in the register's order, and none gets two, however often `fire` is called. No other call gives turns.
+- Only missing assets get a turn at the actions, in the register's order, and none gets two, however often `fire` is called. The same goes for any public method on `edit self` that's added later, and turns are given only inside `fire`.
 - Adding an action keeps those before it. A turn attempts each stored action once, in order, even if one fails or the task is canceled.
 - `fire` looks for a cancel before each turn, and starts none once it has seen one. Nothing else leaves an asset waiting.
 - `fire` fails exactly when an attempt failed or an asset is left waiting. `Unfinished` then has every failure, in order, and the number waiting.
@@ -70,6 +70,7 @@ A million assets and 20,000 sweeps take about 2 s and 700 MB in an optimized bui
 - They count *attempts*, which are calls of `Actions.attempt`, since a claim can't name the calls of a stored function. That an attempt runs your function is only tested. So is noticing a cancel, which is the one line of `should_stop`.
 - They don't cover what your actions do. If one panics or never returns, the rest aren't run and no failure is reported.
 - Those about `add` and `fire` are made for the actions in this project, and are about one `Reconciliation`. They don't count what an action does by calling `fire` on another.
+- Another kind of function in assetsweep.stet could give an asset a second turn, by resetting a `Reconciliation` or building a second from its fields. None does today, and callers can't.
 - They assume the claims of Stet's standard library, such as idmap's.
 
 ## What's only tested

@@ -20,8 +20,7 @@ pub type DuplicateTag = survey.DuplicateTag
 pub type Actions = actions.Actions
 pub type ActionFailure = actions.ActionFailure
 
-// Actions run only in a turn, and only `fire` gives turns, so its claims cover any method that's
-// added later.
+// Actions run only in a turn, and turns are given only inside a call of `fire`.
 claim never uses Actions.attempt except [Actions.run_for]
 claim never uses Actions.run_for except [Reconciliation.fire]
 
@@ -44,6 +43,15 @@ pub unique type Reconciliation {
   claim every pub method { identical(@survey, old @survey) }
   claim every pub method {
     @findings == old @findings and @missing == old @missing and @fired >= old @fired
+  }
+
+  // A method gives a turn to just the assets that `fired` moves past, even if it does so by calling
+  // `fire`. That never moves back, and no tag is in `missing` twice, so no asset gets two.
+  claim every pub method { Actions.run_for.calls.size == @fired - old @fired }
+  claim every pub method {
+    before Actions.run_for(_, asset) {
+      (old @missing).get(old @fired + Actions.run_for.calls.size) == asset
+    }
   }
 
 // What `fire` fails with, once it has tried all that it can.
@@ -149,13 +157,6 @@ pub fn Reconciliation.unknown_tags(self) -> List<Text> {
 // only gets one turn, so an action that failed isn't tried again, even by another call. If the task
 // is canceled or passes its deadline, the assets that haven't had theirs wait for the next call.
 pub fn Reconciliation.fire(edit self, set_up: scope fn(edit Actions)) fails Unfinished uses tasks {
-  // It gives a turn to just the assets that `fired` moves past. That never moves back, and no tag
-  // is in `missing` twice, so no asset gets two.
-  claim Actions.run_for.calls.size == @fired - old @fired
-  claim before Actions.run_for(_, asset) {
-    (old @missing).get(old @fired + Actions.run_for.calls.size) == asset
-  }
-
   // Only a cancel leaves an asset waiting, and the caller is told.
   claim @fired == @missing.size or (fails and should_stop returned true)
 

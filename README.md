@@ -49,13 +49,15 @@ That prints `scope: found`, `drill: missing` and `please look for drill`. demo/m
 
 Tags and rooms are compared exactly, so give them the same case and spacing in the register and the sweeps.
 
-An action may use ports, wait and fail. A failure holds up no other action, and isn't retried. Once it has tried them all, `fire` fails with `Unfinished`, which lists each failure. If its task is canceled or passes a deadline, it stops before the next asset, and `Unfinished` says how many are waiting. Calling `fire` again serves only those.
+Add all of your actions in one call of `fire`. Each missing asset gets one turn, so a later call does nothing for it, even with other actions.
+
+An action may use ports, wait and fail. A failure holds up no other action, and isn't retried. Once it has tried them all, `fire` fails with `Unfinished`, which lists each failure. If its task is canceled or passes a deadline, it stops before the next asset, and `Unfinished` says how many are waiting. Calling `fire` again serves only those. The asset whose turn was interrupted isn't among them: its other actions are tried at once, and any that waits is likely to fail.
 
 Other tasks may run between two assets, even if your actions never wait. So `fire` counts as a wait, and can't be called inside a shared value's method.
 
 "At most once" is for one `Reconciliation`, which lives in memory and can't be copied. Calling `reconcile` again, as after a restart, makes a new one that fires afresh.
 
-A million assets and 20,000 sweeps take about 2 s and 700 MB in an optimized build (bench/large.stet). A development build slows down sharply past some tens of thousands.
+A million assets and 20,000 sweeps take about 2 s and 700 MB in an optimized build (bench/large.stet). A development build, which `stet run` makes, checks a whole idmap each time that it grows. So its time is quadratic: under a second for 10,000 assets, and 10 to 20 s for 80,000.
 
 ## What's proved
 - A register is refused exactly when it has a tag twice, and the refusal names such a tag. Otherwise each asset is reported once, in the register's order, with the status in the table above. So an asset that any sweep read is never missing.

@@ -49,6 +49,8 @@ That prints `scope: found`, `drill: missing` and `please look for drill`. demo/m
 
 Tags and rooms are compared exactly, so give them the same case and spacing in the register and the sweeps.
 
+A call that adds two actions with one name fails with `DuplicateAction`, and runs nothing.
+
 Add all of your actions in one call of `fire`. Each missing asset gets one turn, so a later call does nothing for it, even with other actions.
 
 An action may use ports, wait and fail. A failure holds up no other action, and isn't retried. Once it has tried them all, `fire` fails with `Unfinished`, which lists each failure. If its task is canceled or passes a deadline, it stops before the next asset, and `Unfinished` says how many are waiting. Calling `fire` again serves only those. The asset whose turn was interrupted isn't among them: its other actions are tried at once, and any that waits is likely to fail.

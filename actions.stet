@@ -5,25 +5,66 @@ import ./survey { Asset }
 // An action that failed for one asset. `reason` is the text of its failure.
 pub data ActionFailure { tag: Text, action: Text, reason: Text }
 
+// One call of `fire` added two actions with this name, so the second would count as already tried.
+pub data DuplicateAction { name: Text }
+
+DuplicateAction is Shown {
+  fn text(self) -> Text { "more than one action has the name {@name}" }
+}
+
 // A later function can't be generic in its failure, so `add` gives them all the same one.
-type Action { run: later fn(Asset) fails ActionFailure }
+type Action { name: Text, run: later fn(Asset) fails ActionFailure }
 
 pub type Actions { stored: List<Action> }
 
 internal fn Actions.new() -> Actions { Actions { stored: [] } }
 
 // Stores an action, to run after those that were added before it. It may use ports, wait and fail.
-// `name` is what a report of its failure calls it.
+// It's known by its name, which is compared exactly.
 pub fn Actions.add<E: Shown>(edit self, name: Str, action: concurrent fn(Asset) fails E) {
   from action
 
   claim @stored.size == old @stored.size + 1 and (old @stored).is_prefix_of(@stored)
+  claim @stored[old @stored.size].name == name
 
   @stored.push(Action {
+    name,
     run: asset => action(asset) catch cause {
       fail ActionFailure { tag: asset.tag, action: name, reason: "{cause}" }
     },
   })
+}
+
+// Returns the actions' names, in the order that they were added.
+internal fn Actions.names(self) -> List<Text> {
+  claim result.size == @stored.size and every i, name in result { name == @stored[i].name }
+
+  @stored.map(action => action.name)
+}
+
+// Returns the first name to appear for a second time.
+internal fn first_repeat(names: [Text]) -> Text? {
+  claim (result is none) == are_distinct(names)
+  claim if result is some(name) { is_first_repeat(name, names) }
+
+  var seen = Set<Text>()
+  for name in names {
+    if not seen.add(name) { return name }
+  }
+
+  none
+}
+
+internal spec fn are_distinct(names: [Text]) -> Bool {
+  every j in 0..names.size {
+    every i in 0..j { names[i] != names[j] }
+  }
+}
+
+internal spec fn is_first_repeat(name: Text, names: [Text]) -> Bool {
+  any j in 0..names.size {
+    names[j] == name and names[..j].has(name) and are_distinct(names[..j])
+  }
 }
 
 // Tries each action once, even if an earlier one failed or the task is canceled, and returns the

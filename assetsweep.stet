@@ -7,7 +7,7 @@ must only panic explicitly
 
 import runs
 import tasks
-import ./actions
+import ./actions { are_distinct, first_repeat, is_first_repeat }
 import ./survey {
   Survey, has_distinct_tags, is_covered, is_registered, is_repeated, was_read, was_read_in_its_room,
 }
@@ -19,6 +19,7 @@ pub type Finding = survey.Finding
 pub type DuplicateTag = survey.DuplicateTag
 pub type Actions = actions.Actions
 pub type ActionFailure = actions.ActionFailure
+pub type DuplicateAction = actions.DuplicateAction
 
 // Actions run only in a turn, and turns are given only inside a call of `fire`.
 claim never uses Actions.attempt except [Actions.run_for]
@@ -156,9 +157,18 @@ pub fn Reconciliation.unknown_tags(self) -> List<Text> {
 // Fires the actions that `set_up` adds, for each missing asset in the register's order. An asset
 // only gets one turn, so an action that failed isn't tried again, even by another call. If the task
 // is canceled or passes its deadline, the assets that haven't had theirs wait for the next call.
-pub fn Reconciliation.fire(edit self, set_up: scope fn(edit Actions)) fails Unfinished uses tasks {
+pub fn Reconciliation.fire(edit self, set_up: scope fn(edit Actions))
+    fails Unfinished | DuplicateAction uses tasks {
+  // A call is refused exactly when it repeats a name, and then it does nothing.
+  claim (fails DuplicateAction { .. }) == not are_distinct(given_names())
+  claim if fails DuplicateAction { name } {
+    is_first_repeat(name, given_names()) and Actions.attempt never called and @fired == old @fired
+  }
+
   // Only a cancel leaves an asset waiting, and the caller is told.
-  claim @fired == @missing.size or (fails and should_stop returned true)
+  claim if are_distinct(given_names()) {
+    @fired == @missing.size or (fails and should_stop returned true)
+  }
 
   // No turn is started without a fresh look for a cancel.
   claim before Actions.run_for(_, _) {
@@ -166,7 +176,8 @@ pub fn Reconciliation.fire(edit self, set_up: scope fn(edit Actions)) fails Unfi
   }
 
   // It fails exactly when something is left undone, and says just what.
-  claim succeeds == (@fired == @missing.size and failures_so_far().is_empty())
+  claim succeeds
+    == (are_distinct(given_names()) and @fired == @missing.size and failures_so_far().is_empty())
   claim if fails Unfinished { failures, waiting } {
     failures == failures_so_far() and waiting == @missing.size - @fired
   }
@@ -183,12 +194,17 @@ pub fn Reconciliation.fire(edit self, set_up: scope fn(edit Actions)) fails Unfi
   })
 }
 
+// The names of this call's actions, in the order that it added them.
+spec fn given_names() -> [Text] { Actions.names.calls.flat_map(call => call.result else []) }
+
 // The failures of this call's turns, in order.
 spec fn failures_so_far() -> [ActionFailure] {
   Actions.run_for.calls.flat_map(call => call.result else [])
 }
 
-fn Reconciliation.fire_stored(edit self, stored: Actions) fails Unfinished {
+fn Reconciliation.fire_stored(edit self, stored: Actions) fails Unfinished | DuplicateAction {
+  if first_repeat(stored.names()) is some(name) { fail DuplicateAction { name } }
+
   var failures = List<ActionFailure>()
   while @fired < @missing.size and not should_stop() {
     // The turn is used up first, so that nothing an action does can lead to a second one.

@@ -1,6 +1,6 @@
 // Audits a small building, and acts on what's missing.
 
-import assetsweep { Asset, Sweep }
+import assetsweep { Asset, Sweep, Unfinished }
 
 data NoCustodian {}
 
@@ -50,7 +50,7 @@ fn main() {
   reconciliation.fire(actions => {
     actions.add("ticket", asset => open_ticket(asset, "the spring audit"))
     actions.add("notice", notify_custodian)
-  }) catch unfinished {
+  }) catch Unfinished(unfinished) {
     Console.print("to follow up by hand: {unfinished}")
   }
 }

@@ -112,7 +112,9 @@ test "when calls and replies are lost, nothing is done twice or dropped unreport
   var reconciliation = audit(), failures = List<ActionFailure>()
   simulate(() => {
     for _ in 0..2 {
-      fire(edit reconciliation) catch unfinished { failures.extend(unfinished.failures) }
+      fire(edit reconciliation) catch Unfinished(unfinished) {
+        failures.extend(unfinished.failures)
+      }
     }
   })
 

@@ -1,7 +1,9 @@
 // What happens within an asset's turn, for any number of actions. These actions note each attempt
 // without waiting, so one that's made after a cancel shows up too.
 
-import assetsweep { ActionFailure, Asset, Reconciliation, Sweep, Unfinished, reconcile }
+import assetsweep {
+  ActionFailure, Asset, DuplicateAction, Reconciliation, Sweep, Unfinished, reconcile,
+}
 import tasks
 
 shared type Journal { entries: List<Text> = [] }
@@ -48,7 +50,7 @@ fn fire(edit reconciliation: Reconciliation, behaviors: List<Behavior>) {
 
 // Fires, and returns the failure if there was one.
 fn outcome_of(edit reconciliation: Reconciliation, behaviors: List<Behavior>) -> Unfinished? {
-  fire(edit reconciliation, behaviors) catch unfinished { return unfinished }
+  fire(edit reconciliation, behaviors) catch Unfinished(unfinished) { return unfinished }
   none
 }
 
@@ -117,14 +119,15 @@ test "a deadline that's close but hasn't passed stops nothing" {
   expect Attempts.all() == ["a0 scope", "a0 drill"]
 }
 
-test "two actions with the same name both run" {
+test "two actions with the same name are refused" {
   var reconciliation = all_missing(["scope"])
-  reconciliation.fire(actions => {
+  expect reconciliation.fire(actions => {
     actions.add("notice", asset => Attempts.note("tell ann {asset.tag}"))
     actions.add("notice", asset => Attempts.note("tell bo {asset.tag}"))
-  })
+  }) fails DuplicateAction { name: "notice" }
 
-  expect Attempts.all() == ["tell ann scope", "tell bo scope"]
+  expect Attempts.all().is_empty()
+  expect "{DuplicateAction { name: "notice" }}" == "more than one action has the name notice"
 }
 
 test "a call that adds no actions still uses up the turns" {

@@ -45,17 +45,17 @@ That prints `scope: found`, `drill: missing` and `please look for drill`. demo/m
 | `.assets(status)` | The assets that have one status. |
 | `.sweeps_that_read(tag)` | The sweeps that read a registered asset, whose rooms are where to look for it. |
 | `.unknown_tags()` | The tags that were read but aren't in the register. |
-| `.fire(actions => …)` | Runs the actions that you add, in order, for each missing asset. |
+| `.fire(actions => …)` | Tries the actions that you add, in order, for each missing asset that hasn't had them. |
 
 Tags and rooms are compared exactly, so give them the same case and spacing in the register and the sweeps.
 
-A call that adds two actions with one name fails with `DuplicateAction`, and runs nothing.
+An action is known by its name, compared exactly, and each name is tried at most once for each missing asset. So you can open tickets in one call of `fire` and notify custodians in a later one. A call tries just those of its own actions that are still untried, asset by asset, in the order that it added them. One that adds two actions with one name fails with `DuplicateAction`, and runs nothing.
 
-Add all of your actions in one call of `fire`. Each missing asset gets one turn, so a later call does nothing for it, even with other actions.
+An action may use ports, wait and fail. It counts as tried once it starts. A failure holds up no other action, and isn't retried. Once it has tried them all, `fire` fails with `Unfinished`, which lists that call's failures.
 
-An action may use ports, wait and fail. A failure holds up no other action, and isn't retried. Once it has tried them all, `fire` fails with `Unfinished`, which lists each failure. If its task is canceled or passes a deadline, it stops before the next asset, and `Unfinished` says how many are waiting. Calling `fire` again serves only those. The asset whose turn was interrupted isn't among them: its other actions are tried at once, and any that waits is likely to fail.
+If its task is canceled or passes a deadline, `fire` stops before the next action, even in the middle of an asset's. `Unfinished` then says how many assets are `waiting` for at least one of that call's actions. Those that weren't started aren't failures, and a later call that adds them tries them.
 
-Other tasks may run between two assets, even if your actions never wait. So `fire` counts as a wait, and can't be called inside a shared value's method.
+Other tasks may run between two actions, even if yours never wait. So `fire` counts as a wait, and can't be called inside a shared value's method.
 
 "At most once" is for one `Reconciliation`, which lives in memory and can't be copied. Calling `reconcile` again, as after a restart, makes a new one that fires afresh.
 

@@ -67,29 +67,11 @@ internal spec fn is_first_repeat(name: Text, names: [Text]) -> Bool {
   }
 }
 
-// Tries each action once, even if an earlier one failed or the task is canceled, and returns the
-// failures.
-internal fn Actions.run_for(self, asset: Asset) -> List<ActionFailure> {
-  claim Actions.attempt.calls.size == @stored.size
-  claim before Actions.attempt(_, position, target) {
-    position == Actions.attempt.calls.size and target == asset
-  }
-
-  // It returns just the failures that there were, in order.
-  claim result == Actions.attempt.calls.filter_map(call => call.result else none)
-
-  var failures = List<ActionFailure>()
-  for position in 0..@stored.size {
-    if @attempt(position, asset) is some(failure) { failures.push(failure) }
-  }
-
-  failures
-}
-
 // Runs one action, and returns its failure if it has one. A claim can't name the calls of a stored
-// function, so the claims count this one's. Don't run an action anywhere else.
-fn Actions.attempt(self, position: Size, asset: Asset) -> ActionFailure? {
-  proved require position < @stored.size
+// function, so the claims count this one's. Don't run an action anywhere else. They can't read
+// `self` either, which is why it's given the name.
+internal fn Actions.attempt(self, name: Str, asset: Asset, position: Size) -> ActionFailure? {
+  proved require position < @stored.size and @stored[position].name == name
 
   @stored[position].run(asset) catch failure { return failure }
   none

@@ -11,6 +11,7 @@ import ./actions { are_distinct, first_repeat, is_first_repeat }
 import ./survey {
   Survey, has_distinct_tags, is_covered, is_registered, is_repeated, was_read, was_read_in_its_room,
 }
+import ./tally { Tally }
 
 pub type Asset = survey.Asset
 pub type Sweep = survey.Sweep
@@ -21,9 +22,8 @@ pub type Actions = actions.Actions
 pub type ActionFailure = actions.ActionFailure
 pub type DuplicateAction = actions.DuplicateAction
 
-// Actions run only in a turn, and turns are given only inside a call of `fire`.
-claim never uses Actions.attempt except [Actions.run_for]
-claim never uses Actions.run_for except [Reconciliation.fire]
+// Actions run only inside a call of `fire`.
+claim never uses Actions.attempt except [Reconciliation.fire]
 
 // It's unique because a copy could fire for the same assets again.
 pub unique type Reconciliation {
@@ -32,34 +32,41 @@ pub unique type Reconciliation {
   survey: Survey,
   missing: List<Asset>,
 
-  // How many of `missing`, from the start, have had their actions fired.
-  fired: Size = 0,
+  // For each action, how many of `missing`, from the start, it has been tried for.
+  fired: Tally = Tally.new(),
 }
-  claim @fired <= @missing.size
+  claim every name: Text { @fired.count(name) <= @missing.size }
   claim every asset: Asset {
     @missing.has(asset) == @findings.has(Finding { asset, status: :missing })
   }
   claim has_distinct_tags(@missing)
   claim @missing == in_order_with(@findings, :missing)
   claim every pub method { identical(@survey, old @survey) }
-  claim every pub method {
-    @findings == old @findings and @missing == old @missing and @fired >= old @fired
-  }
+  claim every pub method { @findings == old @findings and @missing == old @missing }
 
-  // A method gives a turn to just the assets that `fired` moves past, even if it does so by calling
-  // `fire`. That never moves back, and no tag is in `missing` twice, so no asset gets two.
-  claim every pub method { Actions.run_for.calls.size == @fired - old @fired }
+  // A method tries an action for just the assets that its count moves past, even if it does so by
+  // calling `fire`. So that never moves back, and as no tag is in `missing` twice, no action is
+  // tried twice for one.
   claim every pub method {
-    before Actions.run_for(_, asset) {
-      (old @missing).get(old @fired + Actions.run_for.calls.size) == asset
+    every name: Text { @fired.count(name) == reached(old @fired, name) }
+  }
+  claim every pub method {
+    before Actions.attempt(_, name, asset, _) {
+      (old @missing).get(reached(old @fired, name)) == asset
     }
   }
+
+// How many assets an action has been tried for: those before this call, and then its attempts so
+// far.
+spec fn reached(earlier: Tally, name: Text) -> Int {
+  earlier.count(name) + Actions.attempt(_, name).calls.size
+}
 
 // What `fire` fails with, once it has tried all that it can.
 pub data Unfinished {
   failures: List<ActionFailure>,
 
-  // How many missing assets haven't had their turn, because the task was canceled.
+  // How many missing assets have one of this call's actions untried, because the task was canceled.
   waiting: Size,
 }
 
@@ -78,7 +85,10 @@ Unfinished is Shown {
 pub fn reconcile(register: [Asset], sweeps: [Sweep]) -> Reconciliation fails DuplicateTag {
   claim succeeds == has_distinct_tags(register)
   claim if fails DuplicateTag { tag } { is_repeated(tag, register) }
-  claim if succeeds { result.fired == 0 }
+  claim if succeeds {
+    every name: Text { result.fired.count(name) == 0 }
+  }
+
   claim if succeeds {
     result.survey.register() == register and result.survey.all_sweeps() == sweeps
   }
@@ -154,36 +164,50 @@ pub fn Reconciliation.unknown_tags(self) -> List<Text> {
   @survey.unknown_tags()
 }
 
-// Fires the actions that `set_up` adds, for each missing asset in the register's order. An asset
-// only gets one turn, so an action that failed isn't tried again, even by another call. If the task
-// is canceled or passes its deadline, the assets that haven't had theirs wait for the next call.
+// Fires the actions that `set_up` adds, for each missing asset in the register's order. Each name
+// is tried at most once for an asset, so an action that failed isn't tried again, even by another
+// call. If the task is canceled or passes its deadline, those that haven't started wait for a later
+// call.
 pub fn Reconciliation.fire(edit self, set_up: scope fn(edit Actions))
     fails Unfinished | DuplicateAction uses tasks {
   // A call is refused exactly when it repeats a name, and then it does nothing.
   claim (fails DuplicateAction { .. }) == not are_distinct(given_names())
   claim if fails DuplicateAction { name } {
-    is_first_repeat(name, given_names()) and Actions.attempt never called and @fired == old @fired
+    is_first_repeat(name, given_names()) and Actions.attempt never called
+  }
+
+  // Each attempt is the first that's left of this call's: by asset, and then in the order added.
+  claim before Actions.attempt(_, name, _, position) {
+    given_names().get(position) == name and every i, other in given_names() {
+      reached(old @fired, other) >= reached(old @fired, name) + if i < position { 1 } else { 0 }
+    }
+  }
+
+  // No action is started without a fresh look for a cancel, or once one has been seen.
+  claim before Actions.attempt(_, _, _, _) {
+    last should_stop returned false
+      and should_stop never returned true
+      and after Actions.attempt returned _ { should_stop called }
   }
 
   // Only a cancel leaves an asset waiting, and the caller is told.
   claim if are_distinct(given_names()) {
-    @fired == @missing.size or (fails and should_stop returned true)
-  }
-
-  // No turn is started without a fresh look for a cancel.
-  claim before Actions.run_for(_, _) {
-    last should_stop returned false and after Actions.run_for returned _ { should_stop called }
+    is_done(@fired, given_names(), @missing.size) or (fails and should_stop returned true)
   }
 
   // It fails exactly when something is left undone, and says just what.
   claim succeeds
-    == (are_distinct(given_names()) and @fired == @missing.size and failures_so_far().is_empty())
+    == (are_distinct(given_names())
+      and is_done(@fired, given_names(), @missing.size)
+      and failures_so_far().is_empty())
   claim if fails Unfinished { failures, waiting } {
-    failures == failures_so_far() and waiting == @missing.size - @fired
+    failures == failures_so_far() and waiting <= @missing.size and every at in 0..@missing.size {
+      (at >= @missing.size - waiting) == any name in given_names() { @fired.count(name) <= at }
+    }
   }
 
   // The harm: no ticket is opened for an asset that isn't missing.
-  claim before Actions.attempt(_, _, asset) {
+  claim before Actions.attempt(_, _, asset, _) {
     (old @findings).has(Finding { asset, status: :missing })
   }
 
@@ -197,25 +221,45 @@ pub fn Reconciliation.fire(edit self, set_up: scope fn(edit Actions))
 // The names of this call's actions, in the order that it added them.
 spec fn given_names() -> [Text] { Actions.names.calls.flat_map(call => call.result else []) }
 
-// The failures of this call's turns, in order.
+// The failures of this call's attempts, in order.
 spec fn failures_so_far() -> [ActionFailure] {
-  Actions.run_for.calls.flat_map(call => call.result else [])
+  Actions.attempt.calls.filter_map(call => call.result else none)
+}
+
+spec fn is_done(fired: Tally, names: [Text], total: Int) -> Bool {
+  every name in names { fired.count(name) == total }
 }
 
 fn Reconciliation.fire_stored(edit self, stored: Actions) fails Unfinished | DuplicateAction {
-  if first_repeat(stored.names()) is some(name) { fail DuplicateAction { name } }
+  names = stored.names()
+  if first_repeat(names) is some(name) { fail DuplicateAction { name } }
 
-  var failures = List<ActionFailure>()
-  while @fired < @missing.size and not should_stop() {
-    // The turn is used up first, so that nothing an action does can lead to a second one.
-    @fired += 1
-    failures.append(stored.run_for(@missing[@fired - 1]))
-  }
-
-  waiting = @missing.size - @fired
+  failures = @attempt_untried(stored, names)
+  waiting = @missing.size - @fired.served(names, @missing.size)
   if waiting > 0 or not failures.is_empty() { fail Unfinished { failures, waiting } }
 }
 
-// A canceled task's waits all fail, so going on would waste the turn of every asset that's left.
+// Makes attempts until none is left or the task is canceled, and returns their failures.
+fn Reconciliation.attempt_untried(
+  edit self,
+  stored: Actions,
+  names: [Text],
+) -> List<ActionFailure> {
+  var failures = List<ActionFailure>()
+  for at in @fired.served(names, @missing.size)..@missing.size {
+    for position, name in names {
+      if @fired.count(name) > at { continue }
+      if should_stop() { return failures }
+
+      // It's recorded first, so that nothing an action does can lead to a second attempt.
+      @fired.record(name, at)
+      if stored.attempt(name, @missing[at], position) is some(failure) { failures.push(failure) }
+    }
+  }
+
+  failures
+}
+
+// A canceled task's waits all fail, so going on would use up every action that's left for nothing.
 // It yields since another task's cancel only arrives at a wait, and the actions may never wait.
 fn should_stop() -> Bool { not tasks.yield_now() }

@@ -132,7 +132,7 @@ fn open_ticket_slowly(asset: Asset) {
   if tasks.sleep(1m) is not :woke { fail NoTicket {} }
 }
 
-test "a deadline leaves the remaining assets for the next call" {
+test "a deadline leaves the remaining actions for the next call" {
   var reconciliation = audit()
   tasks.limit_waits(30s, () => {
     expect reconciliation.fire(
@@ -141,10 +141,10 @@ test "a deadline leaves the remaining assets for the next call" {
   })
 
   fire(edit reconciliation)
-  expect Desk.done == ["ticket scope", "ticket drill", "tell bo drill"]
+  expect Desk.done == all_actions
 }
 
-test "a task that's already past its deadline uses up no turn" {
+test "a task that's already past its deadline uses up nothing" {
   var reconciliation = audit()
   tasks.limit_waits(1s, () => {
     _ = tasks.sleep(2s)
@@ -169,11 +169,11 @@ test "the failure's text leaves out no failure, and no waiting asset" {
   expect "{Unfinished { failures: [], waiting: 1 }}" == "canceled with 1 asset waiting"
 }
 
-test "two reconciliations that fire at the same time each keep their own turns" {
+test "two reconciliations that fire at the same time each keep their own record" {
   var audits = List.filled_by(2, _ => audit())
   tasks.each(edit audits, (_, edit reconciliation) => {
     reconciliation.fire(actions => actions.add("ticket", open_ticket_slowly))
-    fire(edit reconciliation)
+    reconciliation.fire(actions => actions.add("ticket", open_ticket))
   })
 
   expect Desk.done == ["ticket scope", "ticket scope", "ticket drill", "ticket drill"]

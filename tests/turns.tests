@@ -1,5 +1,5 @@
-// What happens within an asset's turn, for any number of actions. These actions note each attempt
-// without waiting, so one that's made after a cancel shows up too.
+// What `fire` tries, for any number of actions. These actions note each attempt without waiting, so
+// one that's made after a cancel shows up too.
 
 import assetsweep {
   ActionFailure, Asset, DuplicateAction, Reconciliation, Sweep, Unfinished, reconcile,
@@ -75,9 +75,9 @@ test "every failure is reported, however many there are" {
 
 type Cause = deadline | other_task
 
-test "a cancel in the middle of a turn doesn't drop the asset's other actions" {
+test "a cancel in the middle of an asset's actions keeps the rest for the next call" {
   var reconciliation = all_missing(["scope", "drill"])
-  behaviors: List<Behavior> = [:stalls, :works, :stalls, :breaks]
+  behaviors: List<Behavior> = [:breaks, :stalls, :works, :stalls, :breaks]
   outcome = match each(Cause.all) {
     :deadline => tasks.limit_waits(1m, () => outcome_of(edit reconciliation, behaviors))
     :other_task =>
@@ -85,17 +85,16 @@ test "a cancel in the middle of a turn doesn't drop the asset's other actions" {
   }
 
   failures = [
-    ActionFailure { tag: "scope", action: "a0", reason: "stalls" },
-    ActionFailure { tag: "scope", action: "a2", reason: "stalls" },
-    ActionFailure { tag: "scope", action: "a3", reason: "breaks" },
+    ActionFailure { tag: "scope", action: "a0", reason: "breaks" },
+    ActionFailure { tag: "scope", action: "a1", reason: "stalls" },
   ]
 
-  expect outcome == Unfinished { failures, waiting: 1 }
-  expect Attempts.all() == ["a0 scope", "a1 scope", "a2 scope", "a3 scope"]
+  expect outcome == Unfinished { failures, waiting: 2 }
+  expect Attempts.all() == ["a0 scope", "a1 scope"]
 
-  // The next call has nothing left to do for the scope.
-  fire(edit reconciliation, [:works])
-  expect Attempts.all()[4..] == ["a0 drill"]
+  fire(edit reconciliation, List.filled(5, :works))
+  expect Attempts.all()
+    == List.filled_by(5, i => "a{i} scope") + List.filled_by(5, i => "a{i} drill")
 }
 
 test "a cancel from another task is noticed even if no action waits" {
@@ -111,6 +110,19 @@ test "a cancel from another task is noticed even if no action waits" {
   // The next call serves just the rest.
   fire(edit reconciliation, [:works])
   expect Attempts.all() == List.filled_by(count, i => "a0 tag {i}")
+}
+
+test "a cancel from another task is noticed between one asset's actions, even if none waits" {
+  behaviors: List<Behavior> = List.filled(500, :works)
+  var reconciliation = all_missing(["scope"])
+  outcome =
+    tasks.cancel_when(() => outcome_of(edit reconciliation, behaviors), () => _ = tasks.sleep(0s))
+
+  expect Attempts.all().size < behaviors.size
+  expect outcome == Unfinished { failures: [], waiting: 1 }
+
+  fire(edit reconciliation, behaviors)
+  expect Attempts.all() == List.filled_by(behaviors.size, i => "a{i} scope")
 }
 
 test "a deadline that's close but hasn't passed stops nothing" {
@@ -130,40 +142,88 @@ test "two actions with the same name are refused" {
   expect "{DuplicateAction { name: "notice" }}" == "more than one action has the name notice"
 }
 
-test "a call that adds no actions still uses up the turns" {
+test "a call that adds no actions uses up nothing" {
   var reconciliation = all_missing(["scope", "drill"])
   fire(edit reconciliation, [])
   fire(edit reconciliation, [:works])
-  expect Attempts.all().is_empty()
+  expect Attempts.all() == ["a0 scope", "a0 drill"]
 }
 
-type Behaviors = List<Behavior> where it.size <= 6
 type AssetCount = Int where 0 <= it <= 4
 
-// Each call has a deadline, which passes if one of its actions stalls.
-test "any series of calls agrees with a plain queue" (count: AssetCount, calls: List<Behaviors>) {
-  var queue = List.filled_by(count, i => "tag {i}"), attempts = List<Text>()
-  var reconciliation = all_missing(queue)
-  for behaviors in calls {
-    var failures = List<ActionFailure>()
-    while not queue.is_empty() {
-      tag = queue.remove(0)
-      for i, behavior in behaviors {
-        attempts.push("a{i} {tag}")
-        if behavior != :works {
-          failures.push(ActionFailure { tag, action: "a{i}", reason: behavior.name })
-        }
+// There are few names, so that calls often share them. An action can behave differently for each
+// asset.
+data Planned { number: u8, behaviors: [Behavior; 4] }
+
+fn Planned.name(self) -> Text {
+  ["ticket", "Ticket", "ticket ", "notice", "log", ""][@number % 6]
+}
+
+type Plans = List<Planned> where it.size <= 6
+
+// A call has a deadline, which passes if one of its actions stalls, or has already if it's late.
+// Unless it may repeat a name, only the first action with each is added.
+data Call { plans: Plans, is_late: Bool, may_repeat: Bool }
+
+type Outcome = succeeded | unfinished(Unfinished) | refused(Text)
+
+fn make_call(edit reconciliation: Reconciliation, plans: List<Planned>, is_late: Bool) -> Outcome {
+  tasks.limit_waits(if is_late { 0s } else { 1m }, () => reconciliation.fire(actions => {
+    for plan in plans {
+      actions.add(plan.name(), asset => {
+        number = asset.tag.to_int() else panic("the tags are numbers")
+        attempt(plan.name(), asset, plan.behaviors[number])
+      })
+    }
+  })) catch problem {
+    return match problem {
+      Unfinished(unfinished) => :unfinished(unfinished)
+      DuplicateAction(duplicate) => :refused(duplicate.name)
+    }
+  }
+
+  :succeeded
+}
+
+// The rules, as plainly as they can be put. `tried` has every attempt so far.
+fn model_call(edit tried: List<Text>, tags: [Text], plans: [Planned], is_late: Bool) -> Outcome {
+  for i, plan in plans {
+    if plans[..i].any(earlier => earlier.name() == plan.name()) { return :refused(plan.name()) }
+  }
+
+  var failures = List<ActionFailure>(), is_canceled = is_late
+  for number, tag in tags {
+    for plan in plans {
+      if is_canceled or tried.has("{plan.name()} {tag}") { continue }
+      tried.push("{plan.name()} {tag}")
+      behavior = plan.behaviors[number]
+      if behavior != :works {
+        failures.push(ActionFailure { tag, action: plan.name(), reason: behavior.name })
       }
 
-      if behaviors.has(:stalls) { break }
+      is_canceled = behavior == :stalls
+    }
+  }
+
+  waiting = tags.count(tag => plans.any(plan => not tried.has("{plan.name()} {tag}")))
+  if failures.is_empty() and waiting == 0 { return :succeeded }
+  :unfinished(Unfinished { failures, waiting })
+}
+
+test "any series of calls agrees with a plain list of attempts" (
+  count: AssetCount,
+  calls: List<Call>,
+) {
+  tags = List.filled_by(count, i => "{i}")
+  var reconciliation = all_missing(tags), tried = List<Text>()
+  for call in calls {
+    var plans = List<Planned>()
+    for plan in call.plans {
+      if call.may_repeat or plans.all(other => other.name() != plan.name()) { plans.push(plan) }
     }
 
-    outcome = tasks.limit_waits(1m, () => outcome_of(edit reconciliation, behaviors))
-    expect Attempts.all() == attempts
-    if failures.is_empty() {
-      expect outcome is none
-    } else {
-      expect outcome == Unfinished { failures, waiting: queue.size }
-    }
+    expected = model_call(edit tried, tags, plans, call.is_late)
+    expect make_call(edit reconciliation, plans, call.is_late) == expected
+    expect Attempts.all() == tried
   }
 }

@@ -37,9 +37,13 @@ pub fn Actions.add<E: Shown>(edit self, name: Str, action: concurrent fn(Asset) 
 
 // Returns the actions' names, in the order that they were added.
 internal fn Actions.names(self) -> List<Text> {
-  claim result.size == @stored.size and every i, name in result { name == @stored[i].name }
+  claim @are_named(result)
 
   @stored.map(action => action.name)
+}
+
+internal spec fn Actions.are_named(self, names: [Text]) -> Bool {
+  names.size == @stored.size and every i, name in names { name == @stored[i].name }
 }
 
 // Returns the first name to appear for a second time.
@@ -48,7 +52,10 @@ internal fn first_repeat(names: [Text]) -> Text? {
   claim if result is some(name) { is_first_repeat(name, names) }
 
   var seen = Set<Text>()
-  for name in names {
+  for at, name in names {
+    invariant are_distinct(names[..at])
+      and every other: Text { seen.has(other) == names[..at].has(other) }
+
     if not seen.add(name) { return name }
   }
 

@@ -211,6 +211,13 @@ pub fn Reconciliation.fire(edit self, set_up: scope fn(edit Actions))
     (old @findings).has(Finding { asset, status: :missing })
   }
 
+  // The other harm: no ticket is opened twice, by this call alone or by it and an earlier one.
+  claim before Actions.attempt(_, name, asset, _) {
+    (every Actions.attempt(_, other, target, _) returned _ {
+      other != name or target.tag != asset.tag
+    }) and not is_registered(asset.tag, (old @missing)[..(old @fired).count(name)])
+  }
+
   runs.keeping(() => {
     var stored = Actions.new()
     set_up(edit stored)
@@ -245,9 +252,34 @@ fn Reconciliation.attempt_untried(
   stored: Actions,
   names: [Text],
 ) -> List<ActionFailure> {
+  proved require stored.are_named(names) and are_distinct(names)
+
   var failures = List<ActionFailure>()
   for at in @fired.served(names, @missing.size)..@missing.size {
+    invariant every other: Text {
+      @fired.count(other) == reached(old @fired, other) and @fired.count(other) <= @missing.size
+    }
+
+    invariant every other in names { @fired.count(other) >= at }
+    invariant failures == failures_so_far() and should_stop never returned true
+    invariant every Actions.attempt(_, other, target, _) returned _ {
+      @missing[..@fired.count(other)].has(target)
+    }
+
     for position, name in names {
+      invariant every other: Text {
+        @fired.count(other) == reached(old @fired, other) and @fired.count(other) <= @missing.size
+      }
+
+      invariant every i, other in names {
+        @fired.count(other) >= at + if i < position { 1 } else { 0 }
+      }
+
+      invariant failures == failures_so_far() and should_stop never returned true
+      invariant every Actions.attempt(_, other, target, _) returned _ {
+        @missing[..@fired.count(other)].has(target)
+      }
+
       if @fired.count(name) > at { continue }
       if should_stop() { return failures }
 

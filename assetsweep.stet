@@ -25,6 +25,10 @@ pub type DuplicateAction = actions.DuplicateAction
 // Actions run only inside a call of `fire`.
 claim never uses Actions.attempt except [Reconciliation.fire]
 
+// Only `reconcile` starts a fresh record of what was fired. A Tally can't be copied, and only its
+// own module can build one, so no other function here can reset a Reconciliation or build a second.
+claim never uses Tally.new except [reconcile]
+
 // It's unique because a copy could fire for the same assets again.
 pub unique type Reconciliation {
   // One for each asset, in the register's order.
@@ -33,7 +37,7 @@ pub unique type Reconciliation {
   missing: List<Asset>,
 
   // For each action, how many of `missing`, from the start, it has been tried for.
-  fired: Tally = Tally.new(),
+  fired: Tally,
 }
   claim every name: Text { @fired.count(name) <= @missing.size }
   claim every asset: Asset {
@@ -116,7 +120,12 @@ pub fn reconcile(register: [Asset], sweeps: [Sweep]) -> Reconciliation fails Dup
 
   merged = Survey.new(register, sweeps)
   findings = merged.findings()
-  Reconciliation { missing: assets_with(findings, :missing), findings, survey: merged }
+  Reconciliation {
+    missing: assets_with(findings, :missing),
+    findings,
+    survey: merged,
+    fired: Tally.new(),
+  }
 }
 
 // Returns the assets that have this status, in the register's order.

@@ -2,8 +2,14 @@
 
 // For each action's name, how many of the missing assets it has been tried for. Every call of
 // `fire` takes them in order and skips none, so those are always the first ones.
-pub type Tally { counts: Map<Text, Size> }
+//
+// It's unique because a copy would forget what the original goes on to fire.
+pub unique type Tally { counts: Map<Text, Size> }
+  claim every method {
+    every name: Text { @count(name) >= (old self).count(name) }
+  }
 
+// assetsweep.stet limits who may call this, so don't add another way to make one.
 pub fn Tally.new() -> Tally {
   claim every name: Text { result.count(name) == 0 }
 

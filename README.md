@@ -55,6 +55,14 @@ An action may use ports, wait and fail. It counts as tried once it starts. A fai
 
 If its task is canceled or passes a deadline, `fire` stops before the next action, even in the middle of an asset's. `Unfinished` then says how many assets are `waiting` for at least one of that call's actions. Those that weren't started aren't failures, and a later call that adds them tries them.
 
+An action that a deadline or a cancel cuts off is reported as a failure and never retried, since it may have done its work anyway. To let one finish, wrap it in `as_cleanup`, which can keep waiting until 5 s past the deadline:
+
+```stet
+actions.add("ticket", asset => as_cleanup(() => open_ticket(asset)))
+```
+
+If it needs longer, a program can give it a time limit of its own, with `tasks.uncanceled(30s, () => open_ticket(asset))`. Either way, `fire` returns that much later, and starts nothing more. If that's over 5 s late, Stet logs a warning about `yield_now`, which is harmless here.
+
 Other tasks may run between two actions, even if yours never wait. So `fire` counts as a wait, and can't be called inside a shared value's method.
 
 "At most once" is for one `Reconciliation`, which lives in memory and can't be copied. Calling `reconcile` again, as after a restart, makes a new one that fires afresh.

@@ -73,24 +73,30 @@ A million assets and 20,000 sweeps take about 2 s and 700 MB in an optimized bui
 - A register is refused exactly when it has a tag twice, and the refusal names such a tag. Otherwise each asset is reported once, in the register's order, with the status in the table above. So an asset that any sweep read is never missing.
 - `assets(status)` has just the assets with that status, in the register's order.
 - `sweeps_that_read` has just the sweeps that read a registered asset, whatever its status. `unknown_tags` has just the tags that some sweep read and the register lacks, once each. Firing changes none of these answers.
-- Only missing assets get a turn at the actions, in the register's order, and none gets two, however often `fire` is called. The same goes for any public method on `edit self` that's added later, and turns are given only inside `fire`.
-- Adding an action keeps those before it. A turn attempts each stored action once, in order, even if one fails or the task is canceled.
-- `fire` looks for a cancel before each turn, and starts none once it has seen one. Nothing else leaves an asset waiting.
-- `fire` fails exactly when an attempt failed or an asset is left waiting. `Unfinished` then has every failure, in order, and the number waiting.
+- An action is tried only for missing assets, in the register's order, and never twice for one, however often `fire` is called. It's used up for just the assets that it was tried for, so a cancel costs none that hadn't started. The same goes for any public method on `edit self` that's added later, and actions are tried only inside `fire`.
+- Adding an action keeps those before it. A call tries only its own actions, asset by asset and then in the order they were added, and passes over none that's untried.
+- `fire` looks for a cancel before each action, and starts none once it has seen one. Unless the call is refused, nothing else leaves an asset waiting.
+- A call is refused exactly when two of its actions have one name. The refusal gives the first name to be added a second time, and nothing is tried or used up.
+- Any other call fails exactly when one of its attempts failed, or an asset is left waiting for one of its actions. `Unfinished` then has just that call's failures, in order, and the number waiting. So when `fire` succeeds, each of its actions has been tried for every missing asset.
+
+## What the compiler enforces
+- A `Reconciliation` can't be copied, and nor can its record of what was fired.
+- Only `reconcile` starts a fresh record. So a function in assetsweep.stet that resets a `Reconciliation`, or builds a second from its fields with an empty record, doesn't compile. test/no_copy.sh and test/no_reset.sh try these.
 
 ## Where the proofs stop
 - They count *attempts*, which are calls of `Actions.attempt`, since a claim can't name the calls of a stored function. That an attempt runs your function is only tested. So is noticing a cancel, which is the one line of `should_stop`.
 - They don't cover what your actions do. If one panics or never returns, the rest aren't run and no failure is reported.
 - Those about `add` and `fire` are made for the actions in this project, and are about one `Reconciliation`. They don't count what an action does by calling `fire` on another.
-- Another kind of function in assetsweep.stet could give an asset a second turn, by resetting a `Reconciliation` or building a second from its fields. None does today, and callers can't.
+- New code in the package could still lose a record on purpose: by putting another reconciliation's in its place, such as one from a fresh call of `reconcile`, or by giving tally.stet a second way to make one. None does today, and callers can't.
 - They assume the claims of Stet's standard library, such as idmap's.
 
 ## What's only tested
-- That the actions that you add are the ones that the turns get, and that an attempt calls its action once, with the asset, and reports its failure under the right tag and name. That's tested against a plain queue, with cancels, and when calls and replies are lost.
+- That the actions that you add are the ones that `fire` goes through, and that an attempt calls its action once, with the asset, and reports its failure under the right tag and name. That's tested against a plain list of attempts, with cancels, and when calls and replies are lost.
 - That a deadline, or a cancel from another task, is noticed, and not before it happens, even if no action waits.
+- That `as_cleanup` and `tasks.uncanceled` let an action finish past a deadline.
 - The order of `sweeps_that_read` and `unknown_tags`, and that a sweep is listed once each time it was given. Both are compared with a plain search.
 - The text of the failures.
-- That a `Reconciliation` can't be copied, which the compiler enforces, and that a million assets get the right answers.
+- That a million assets get the right answers.
 
 ## What's checked at run time
 - That an asset is linked to its room, as its status is worked out. This is the package's only `panic`, and every asset is proved to have that link.

@@ -4,6 +4,7 @@
 import assetsweep {
   ActionFailure, Asset, DuplicateAction, Reconciliation, Sweep, Unfinished, reconcile,
 }
+import sim
 import tasks
 
 shared type Journal { entries: List<Text> = [] }
@@ -147,6 +148,19 @@ test "a call that adds no actions uses up nothing" {
   fire(edit reconciliation, [])
   fire(edit reconciliation, [:works])
   expect Attempts.all() == ["a0 scope", "a0 drill"]
+}
+
+test "an action's panic isn't caught" {
+  sim.allow_panics(1)
+  expect tasks.isolated(() => {
+    var reconciliation = all_missing(["scope"])
+    reconciliation.fire(actions => {
+      actions.add("ticket", _ => panic("a bug"))
+      actions.add("notice", asset => Attempts.note(asset.tag))
+    })
+  }) fails tasks.StopReport { .. }
+
+  expect Attempts.all().is_empty()
 }
 
 type AssetCount = Int where 0 <= it <= 4

@@ -12,12 +12,14 @@ import ./survey {
   Survey, has_distinct_tags, is_covered, is_registered, is_repeated, was_read, was_read_in_its_room,
 }
 import ./tally { Tally }
+import ./walks
 
 pub type Asset = survey.Asset
 pub type Sweep = survey.Sweep
 pub type Status = survey.Status
 pub type Finding = survey.Finding
 pub type DuplicateTag = survey.DuplicateTag
+pub type RoomToWalk = walks.RoomToWalk
 pub type Actions = actions.Actions
 pub type ActionFailure = actions.ActionFailure
 pub type DuplicateAction = actions.DuplicateAction
@@ -172,6 +174,10 @@ pub fn Reconciliation.unknown_tags(self) -> List<Text> {
 
   @survey.unknown_tags()
 }
+
+// Returns each room that's the recorded room of a missing or unchecked asset, with those assets.
+// The room with the most comes first. Ties go to the one that the register names first, in any row.
+pub fn Reconciliation.rooms_to_walk(self) -> List<RoomToWalk> { walks.rooms_to_walk(@findings) }
 
 // Fires the actions that `set_up` adds, for each missing asset in the register's order. Each name
 // is tried at most once for an asset, so an action that failed isn't tried again, even by another

@@ -1,6 +1,6 @@
 // The caller's actions for a missing asset, such as opening a ticket.
 
-import ./survey { Asset }
+import ./survey { Asset, Finding }
 
 // An action that failed for one asset. `reason` is the text of its failure.
 pub data ActionFailure { tag: Text, action: Text, reason: Text }
@@ -74,12 +74,18 @@ internal spec fn is_first_repeat(name: Text, names: [Text]) -> Bool {
   }
 }
 
-// Runs one action, and returns its failure if it has one. A claim can't name the calls of a stored
-// function, so the claims count this one's. Don't run an action anywhere else. They can't read
-// `self` either, which is why it's given the name.
-internal fn Actions.attempt(self, name: Str, asset: Asset, position: Size) -> ActionFailure? {
-  proved require position < @stored.size and @stored[position].name == name
+// Runs one action for one row, and returns its failure if it has one. A claim can't name the calls
+// of a stored function, so the claims count this one's. Don't run an action anywhere else. They
+// can't read `self` either, which is why it's given the name.
+internal fn Actions.attempt(
+  self,
+  name: Str,
+  row: Size,
+  position: Size,
+  findings: [Finding],
+) -> ActionFailure? {
+  proved require position < @stored.size and @stored[position].name == name and row < findings.size
 
-  @stored[position].run(asset) catch failure { return failure }
+  @stored[position].run(findings[row].asset) catch failure { return failure }
   none
 }

@@ -5,11 +5,13 @@ pub module
 
 must only panic explicitly
 
+import bitset { BitSet }
 import runs
 import tasks
 import ./actions { are_distinct, first_repeat, is_first_repeat }
 import ./survey {
-  Survey, has_distinct_tags, is_covered, is_registered, is_repeated, was_read, was_read_in_its_room,
+  Survey, has_distinct_tags, is_covered, is_registered, is_repeated, is_right, was_read,
+  was_read_in_its_room,
 }
 import ./tally { Tally }
 import ./walks
@@ -36,36 +38,43 @@ pub unique type Reconciliation {
   // One for each asset, in the register's order.
   pub readonly findings: List<Finding>,
   survey: Survey,
-  missing: List<Asset>,
 
-  // For each action, how many of `missing`, from the start, it has been tried for.
-  fired: Tally,
+  // The positions in `findings`, or rows, of the assets that are missing.
+  missing: BitSet,
+  tally: Tally,
 }
-  claim every name: Text { @fired.count(name) <= @missing.size }
-  claim every asset: Asset {
-    @missing.has(asset) == @findings.has(Finding { asset, status: :missing })
+  claim @findings.size == @survey.register().size
+  claim every row, finding in @findings {
+    finding.asset == @survey.register()[row]
+      and is_right(finding.status, finding.asset, @survey.all_sweeps())
   }
-  claim has_distinct_tags(@missing)
-  claim @missing == in_order_with(@findings, :missing)
+  claim has_distinct_tags(@survey.register())
+  claim every row: Int { @missing.has(row) == is_missing(row, @findings) }
   claim every pub method { identical(@survey, old @survey) }
-  claim every pub method { @findings == old @findings and @missing == old @missing }
+  claim every pub method { @findings == old @findings }
 
-  // A method tries an action for just the assets that its count moves past, even if it does so by
-  // calling `fire`. So that never moves back, and as no tag is in `missing` twice, no action is
-  // tried twice for one.
+  // A method records just the attempts that it makes, even if it does so by calling `fire`, and
+  // makes none that's recorded. As no tag is in two rows, no action is tried twice for one.
   claim every pub method {
-    every name: Text { @fired.count(name) == reached(old @fired, name) }
+    every name: Text {
+      every row: Size { @tally.has(name, row) == was_tried(old @tally, name, row) }
+    }
   }
   claim every pub method {
-    before Actions.attempt(_, name, asset, _) {
-      (old @missing).get(reached(old @fired, name)) == asset
+    before Actions.attempt(_, name, row, _, findings) {
+      findings == old @findings
+        and is_missing(row, findings)
+        and not was_tried(old @tally, name, row)
     }
   }
 
-// How many assets an action has been tried for: those before this call, and then its attempts so
-// far.
-spec fn reached(earlier: Tally, name: Text) -> Int {
-  earlier.count(name) + Actions.attempt(_, name).calls.size
+spec fn is_missing(row: Int, findings: [Finding]) -> Bool {
+  0 <= row < findings.size and findings[row].status == :missing
+}
+
+// Whether an action has been tried for a row, before this call or in it so far.
+spec fn was_tried(earlier: Tally, name: Text, row: Size) -> Bool {
+  earlier.has(name, row) or Actions.attempt(_, name, row) called
 }
 
 // What `fire` fails with, once it has tried all that it can.
@@ -92,7 +101,9 @@ pub fn reconcile(register: [Asset], sweeps: [Sweep]) -> Reconciliation fails Dup
   claim succeeds == has_distinct_tags(register)
   claim if fails DuplicateTag { tag } { is_repeated(tag, register) }
   claim if succeeds {
-    every name: Text { result.fired.count(name) == 0 }
+    every name: Text {
+      every row: Int { not result.tally.has(name, row) }
+    }
   }
 
   claim if succeeds {
@@ -122,12 +133,18 @@ pub fn reconcile(register: [Asset], sweeps: [Sweep]) -> Reconciliation fails Dup
 
   merged = Survey.new(register, sweeps)
   findings = merged.findings()
-  Reconciliation {
-    missing: assets_with(findings, :missing),
-    findings,
-    survey: merged,
-    fired: Tally.new(),
+  Reconciliation { missing: missing_rows(findings), findings, survey: merged, tally: Tally.new() }
+}
+
+fn missing_rows(findings: [Finding]) -> BitSet {
+  claim every row: Int { result.has(row) == is_missing(row, findings) }
+
+  var rows = BitSet.new()
+  for row, finding in findings {
+    if finding.status == :missing { rows.add(row) }
   }
+
+  rows
 }
 
 // Returns the assets that have this status, in the register's order.
@@ -138,17 +155,11 @@ pub fn Reconciliation.assets(self, status: Status) -> List<Asset> {
 
   claim result == in_order_with(@findings, status)
 
-  assets_with(@findings, status)
+  @findings.filter(finding => finding.status == status).map(finding => finding.asset)
 }
 
-// What `assets_with` has to return. It's kept apart from that, so that one slip can't change both.
+// What `assets` has to return. It's kept apart from that, so that one slip can't change both.
 spec fn in_order_with(findings: [Finding], status: Status) -> [Asset] {
-  findings.filter(finding => finding.status == status).map(finding => finding.asset)
-}
-
-fn assets_with(findings: [Finding], status: Status) -> List<Asset> {
-  claim result == in_order_with(findings, status)
-
   findings.filter(finding => finding.status == status).map(finding => finding.asset)
 }
 
@@ -192,45 +203,35 @@ pub fn Reconciliation.fire(edit self, set_up: scope fn(edit Actions))
   }
 
   // Each attempt is the first that's left of this call's: by asset, and then in the order added.
-  claim before Actions.attempt(_, name, _, position) {
-    given_names().get(position) == name and every i, other in given_names() {
-      reached(old @fired, other) >= reached(old @fired, name) + if i < position { 1 } else { 0 }
-    }
-  }
+  claim before Actions.attempt(_, name, row, position, _) { is_next(old self, name, row, position) }
 
   // No action is started without a fresh look for a cancel, or once one has been seen.
-  claim before Actions.attempt(_, _, _, _) {
+  claim before Actions.attempt(_, _, _, _, _) {
     last should_stop returned false
       and should_stop never returned true
       and after Actions.attempt returned _ { should_stop called }
   }
 
   // Only a cancel leaves an asset waiting, and the caller is told.
-  claim if are_distinct(given_names()) {
-    is_done(@fired, given_names(), @missing.size) or (fails and should_stop returned true)
-  }
+  claim if are_distinct(given_names()) { @is_done() or (fails and should_stop returned true) }
 
   // It fails exactly when something is left undone, and says just what.
-  claim succeeds
-    == (are_distinct(given_names())
-      and is_done(@fired, given_names(), @missing.size)
-      and failures_so_far().is_empty())
+  claim succeeds == (are_distinct(given_names()) and @is_done() and failures_so_far().is_empty())
   claim if fails Unfinished { failures, waiting } {
-    failures == failures_so_far() and waiting <= @missing.size and every at in 0..@missing.size {
-      (at >= @missing.size - waiting) == any name in given_names() { @fired.count(name) <= at }
-    }
+    failures == failures_so_far() and waiting == @tally.waiting(given_names(), @missing).count()
   }
 
   // The harm: no ticket is opened for an asset that isn't missing.
-  claim before Actions.attempt(_, _, asset, _) {
-    (old @findings).has(Finding { asset, status: :missing })
+  claim before Actions.attempt(_, _, row, _, findings) {
+    row < findings.size
+      and (old @findings).has(Finding { asset: findings[row].asset, status: :missing })
   }
 
   // The other harm: no ticket is opened twice, by this call alone or by it and an earlier one.
-  claim before Actions.attempt(_, name, asset, _) {
-    (every Actions.attempt(_, other, target, _) returned _ {
-      other != name or target.tag != asset.tag
-    }) and not is_registered(asset.tag, (old @missing)[..(old @fired).count(name)])
+  claim before Actions.attempt(_, name, row, _, findings) {
+    row < findings.size and every other, finding in old @findings {
+      finding.asset.tag != findings[row].asset.tag or not was_tried(old @tally, name, other)
+    }
   }
 
   runs.keeping(() => {
@@ -248,60 +249,52 @@ spec fn failures_so_far() -> [ActionFailure] {
   Actions.attempt.calls.filter_map(call => call.result else none)
 }
 
-spec fn is_done(fired: Tally, names: [Text], total: Int) -> Bool {
-  every name in names { fired.count(name) == total }
+// Whether none of this call's actions is left for any missing asset.
+spec fn Reconciliation.is_done(self) -> Bool {
+  every row, finding in @findings {
+    every name in given_names() { finding.status != :missing or @tally.has(name, row) }
+  }
+}
+
+// Whether this is one of this call's actions, and none that comes before it is left.
+spec fn is_next(earlier: Reconciliation, name: Text, row: Size, position: Size) -> Bool {
+  given_names().get(position) == name and every at, finding in earlier.findings {
+    every i, other in given_names() {
+      if finding.status == :missing and (at < row or (at == row and i < position)) {
+        was_tried(earlier.tally, other, at)
+      }
+    }
+  }
 }
 
 fn Reconciliation.fire_stored(edit self, stored: Actions) fails Unfinished | DuplicateAction {
   names = stored.names()
   if first_repeat(names) is some(name) { fail DuplicateAction { name } }
 
-  failures = @attempt_untried(stored, names)
-  waiting = @missing.size - @fired.served(names, @missing.size)
-  if waiting > 0 or not failures.is_empty() { fail Unfinished { failures, waiting } }
+  failures = @attempt_due(stored, names)
+  waiting = @tally.waiting(names, @missing)
+  if not waiting.is_empty() or not failures.is_empty() {
+    fail Unfinished { failures, waiting: waiting.count() }
+  }
 }
 
 // Makes attempts until none is left or the task is canceled, and returns their failures.
-fn Reconciliation.attempt_untried(
-  edit self,
-  stored: Actions,
-  names: [Text],
-) -> List<ActionFailure> {
+fn Reconciliation.attempt_due(edit self, stored: Actions, names: [Text]) -> List<ActionFailure> {
   proved require stored.are_named(names) and are_distinct(names)
 
-  var failures = List<ActionFailure>()
-  for at in @fired.served(names, @missing.size)..@missing.size {
-    invariant every other: Text {
-      @fired.count(other) == reached(old @fired, other) and @fired.count(other) <= @missing.size
-    }
-
-    invariant every other in names { @fired.count(other) >= at }
-    invariant failures == failures_so_far() and should_stop never returned true
-    invariant every Actions.attempt(_, other, target, _) returned _ {
-      @missing[..@fired.count(other)].has(target)
-    }
-
+  waiting = @tally.waiting(names, @missing)
+  var failures = List<ActionFailure>(), next = 0
+  while waiting.first_from(next) is some(row) {
     for position, name in names {
-      invariant every other: Text {
-        @fired.count(other) == reached(old @fired, other) and @fired.count(other) <= @missing.size
-      }
-
-      invariant every i, other in names {
-        @fired.count(other) >= at + if i < position { 1 } else { 0 }
-      }
-
-      invariant failures == failures_so_far() and should_stop never returned true
-      invariant every Actions.attempt(_, other, target, _) returned _ {
-        @missing[..@fired.count(other)].has(target)
-      }
-
-      if @fired.count(name) > at { continue }
+      if not @tally.is_due(name, row, @missing) { continue }
       if should_stop() { return failures }
 
       // It's recorded first, so that nothing an action does can lead to a second attempt.
-      @fired.record(name, at)
-      if stored.attempt(name, @missing[at], position) is some(failure) { failures.push(failure) }
+      @tally.record(name, row)
+      if stored.attempt(name, row, position, @findings) is some(failure) { failures.push(failure) }
     }
+
+    next = row + 1
   }
 
   failures

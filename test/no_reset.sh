@@ -23,10 +23,10 @@ refuses() {
 rebuild='-> Reconciliation { Reconciliation { findings: r.findings, survey: r.survey, missing: r.missing'
 
 refuses missing-field "pub fn again(r: Reconciliation) $rebuild } }"
-refuses other-route "pub fn again(r: Reconciliation) $rebuild, fired: Tally.new() } }"
-refuses private-field "pub fn again(r: Reconciliation) $rebuild, fired: Tally { counts: Map() } } }"
-refuses take-needed "pub fn again(r: Reconciliation) $rebuild, fired: r.fired } }"
-refuses other-route "pub fn reset(edit r: Reconciliation) { r.fired = Tally.new() }"
+refuses other-route "pub fn again(r: Reconciliation) $rebuild, tally: Tally.new() } }"
+refuses private-field "pub fn again(r: Reconciliation) $rebuild, tally: Tally { fired: Map() } } }"
+refuses take-needed "pub fn again(r: Reconciliation) $rebuild, tally: r.tally } }"
+refuses other-route "pub fn reset(edit r: Reconciliation) { r.tally = Tally.new() }"
 
 # One that uses up the first and keeps its record is harmless, and compiles.
-check_with "pub fn again(take r: Reconciliation) $rebuild, fired: take r.fired } }"
+check_with "pub fn again(take r: Reconciliation) $rebuild, tally: take r.tally } }"

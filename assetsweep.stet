@@ -43,15 +43,11 @@ pub unique type Reconciliation {
   missing: BitSet,
   tally: Tally,
 }
-  claim @findings.size == @survey.register().size
-  claim every row, finding in @findings {
-    finding.asset == @survey.register()[row]
-      and is_right(finding.status, finding.asset, @survey.all_sweeps())
-  }
+  claim @survey.agrees_with(@findings)
   claim has_distinct_tags(@survey.register())
   claim every row: Int { @missing.has(row) == is_missing(row, @findings) }
-  claim every pub method { identical(@survey, old @survey) }
-  claim every pub method { @findings == old @findings }
+  claim every pub method except [add_sweeps] { identical(@survey, old @survey) }
+  claim every pub method except [add_sweeps] { @findings == old @findings }
 
   // A method records just the attempts that it makes, even if it does so by calling `fire`, and
   // makes none that's recorded. As no tag is in two rows, no action is tried twice for one.
@@ -77,6 +73,9 @@ spec fn was_tried(earlier: Tally, name: Text, row: Size) -> Bool {
   earlier.has(name, row) or Actions.attempt(_, name, row) called
 }
 
+// An asset whose status was changed by adding sweeps.
+pub data Change { asset: Asset, old_status: Status, new_status: Status }
+
 // What `fire` fails with, once it has tried all that it can.
 pub data Unfinished {
   failures: List<ActionFailure>,
@@ -96,7 +95,7 @@ Unfinished is Shown {
   }
 }
 
-// Merges all of an audit's sweeps. Tags and rooms are compared exactly as they're spelled.
+// Merges an audit's sweeps. Tags and rooms are compared exactly as they're spelled.
 pub fn reconcile(register: [Asset], sweeps: [Sweep]) -> Reconciliation fails DuplicateTag {
   claim succeeds == has_distinct_tags(register)
   claim if fails DuplicateTag { tag } { is_repeated(tag, register) }
@@ -147,6 +146,40 @@ fn missing_rows(findings: [Finding]) -> BitSet {
   rows
 }
 
+// Adds follow-up sweeps, as if `reconcile` had been given them after the others. Returns each asset
+// whose status now differs, in the register's order. It runs no action, and forgets none.
+pub fn Reconciliation.add_sweeps(edit self, sweeps: [Sweep]) -> List<Change> {
+  claim @survey.register() == (old @survey).register()
+  claim @survey.all_sweeps() == (old @survey).all_sweeps() + sweeps
+  claim identical(@tally, old @tally)
+  claim result == changes_between(old @findings, @findings)
+
+  stale = @survey.add_sweeps(sweeps, @findings)
+  var changes = List<Change>()
+  for row in stale.list() {
+    old_status = @findings[row].status
+    new_status = @survey.status_at(row)
+    if new_status == old_status { continue }
+
+    changes.push(Change { asset: @findings[row].asset, old_status, new_status })
+    @findings[row].status = new_status
+    if new_status == :missing { @missing.add(row) } else { @missing.remove(row) }
+  }
+
+  changes
+}
+
+spec fn changes_between(earlier: [Finding], later: [Finding]) -> [Change] {
+  before = earlier.last() else return []
+  after = later.get(earlier.size - 1) else return []
+  changes_between(earlier[..earlier.size - 1], later)
+    + if before.status == after.status {
+      []
+    } else {
+      [Change { asset: before.asset, old_status: before.status, new_status: after.status }]
+    }
+}
+
 // Returns the assets that have this status, in the register's order.
 pub fn Reconciliation.assets(self, status: Status) -> List<Asset> {
   claim every asset: Asset {
@@ -190,10 +223,10 @@ pub fn Reconciliation.unknown_tags(self) -> List<Text> {
 // The room with the most comes first. Ties go to the one that the register names first, in any row.
 pub fn Reconciliation.rooms_to_walk(self) -> List<RoomToWalk> { walks.rooms_to_walk(@findings) }
 
-// Fires the actions that `set_up` adds, for each missing asset in the register's order. Each name
-// is tried at most once for an asset, so an action that failed isn't tried again, even by another
-// call. If the task is canceled or passes its deadline, those that haven't started wait for a later
-// call.
+// Fires the actions that `set_up` adds, for each asset that's missing now, in the register's order.
+// Each name is tried at most once for an asset, so an action that failed isn't tried again, even by
+// another call. If the task is canceled or passes its deadline, those that haven't started wait for
+// a later call.
 pub fn Reconciliation.fire(edit self, set_up: scope fn(edit Actions))
     fails Unfinished | DuplicateAction uses tasks {
   // A call is refused exactly when it repeats a name, and then it does nothing.

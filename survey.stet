@@ -1,6 +1,7 @@
 // Links the register's assets to their rooms, and the sweeps to both, and decides from those links
 // what became of each asset.
 
+import bitset { BitSet }
 import idmap { Groups, Id, IdMap, ManyToMany, NamedIdMap }
 
 // One row of the register. `room` is where the asset is recorded as being.
@@ -122,6 +123,13 @@ pub spec fn is_right(status: Status, asset: Asset, sweeps: [Sweep]) -> Bool {
 pub spec fn Survey.register(self) -> [Asset] { @assets.by_id.values }
 pub spec fn Survey.all_sweeps(self) -> [Sweep] { @sweeps.values }
 
+// Whether there's a finding for each asset, in the register's order, and each has the right status.
+pub spec fn Survey.agrees_with(self, findings: [Finding]) -> Bool {
+  findings.size == @register().size and every row, finding in findings {
+    finding.asset == @register()[row] and is_right(finding.status, finding.asset, @all_sweeps())
+  }
+}
+
 pub fn Survey.new(register: [Asset], sweeps: [Sweep]) -> Survey fails DuplicateTag {
   claim succeeds == has_distinct_tags(register)
   claim if fails DuplicateTag { tag } { is_repeated(tag, register) }
@@ -200,12 +208,66 @@ fn Survey.add_sweep(edit self, sweep: Sweep) {
   }
 }
 
+// Adds sweeps, and returns the rows of `findings` that may now be wrong. It looks only at the tags
+// that they read and the rooms that they're the first to cover.
+pub fn Survey.add_sweeps(edit self, sweeps: [Sweep], findings: [Finding]) -> BitSet {
+  proved require @agrees_with(findings)
+  claim @register() == (old self).register() and @all_sweeps() == (old self).all_sweeps() + sweeps
+  claim every row: Int {
+    if result.has(row) { 0 <= row < findings.size }
+  }
+
+  claim every row, finding in findings {
+    result.has(row) or is_right(finding.status, finding.asset, @all_sweeps())
+  }
+
+  var stale = BitSet.new()
+  for sweep in sweeps {
+    @mark_newly_covered(sweep, edit stale)
+    @mark_turned_up(sweep, findings, edit stale)
+    @add_sweep(sweep)
+  }
+
+  stale
+}
+
+fn Survey.mark_newly_covered(self, sweep: Sweep, edit rows: BitSet) {
+  for name in Set.of(sweep.rooms) {
+    room = @rooms.find(name) else continue
+    if @rooms.at(room).is_covered { continue }
+    for asset in @homes.members_of(room) { rows.add(@assets.by_id.position_of(asset)) }
+  }
+}
+
+// It leaves out a read that changes nothing, since working out a status visits all of an asset's
+// readers, and a tag beside a corridor may be read on every walk.
+fn Survey.mark_turned_up(self, sweep: Sweep, findings: [Finding], edit rows: BitSet) {
+  proved require findings.size == @register().size
+
+  rooms = Set.of(sweep.rooms)
+  for tag in sweep.tags {
+    asset = @assets.find(tag) else continue
+    row = @assets.by_id.position_of(asset)
+    is_news = match findings[row].status {
+      :missing => true
+      :misplaced => rooms.has(@assets.at(asset).room)
+      :found | :unchecked => false
+    }
+
+    if is_news { rows.add(row) }
+  }
+}
+
+pub fn Survey.status_at(self, row: Size) -> Status {
+  proved require row < @register().size
+  claim is_right(result, @register()[row], @all_sweeps())
+
+  @status_of(@assets.by_id.id_at(row))
+}
+
 // Returns a finding for each asset, in the register's order.
 pub fn Survey.findings(self) -> List<Finding> {
-  claim result.size == @register().size
-  claim every i, finding in result {
-    finding.asset == @register()[i] and is_right(finding.status, finding.asset, @all_sweeps())
-  }
+  claim @agrees_with(result)
 
   List.filled_by(@assets.by_id.size(), position => {
     id = @assets.by_id.id_at(position)

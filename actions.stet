@@ -1,11 +1,13 @@
-// The caller's actions for a missing asset, such as opening a ticket.
+// The caller's actions for a missing asset, such as opening a ticket, and the withdrawals that undo
+// them.
 
-import ./survey { Asset, Finding }
+import ./survey { Asset, Finding, Status }
 
-// An action that failed for one asset. `reason` is the text of its failure.
+// An action or a withdrawal that failed for one asset. `reason` is the text of its failure.
 pub data ActionFailure { tag: Text, action: Text, reason: Text }
 
-// One call of `fire` added two actions with this name, so the second would count as already tried.
+// One call added two actions, or two withdrawals, with this name, so the second would count as
+// already tried.
 pub data DuplicateAction { name: Text }
 
 DuplicateAction is Shown {
@@ -13,7 +15,7 @@ DuplicateAction is Shown {
 }
 
 // A later function can't be generic in its failure, so `add` gives them all the same one.
-type Action { name: Text, run: later fn(Asset) fails ActionFailure }
+type Action { name: Text, run: later fn(Asset, Status) fails ActionFailure }
 
 pub type Actions { stored: List<Action> }
 
@@ -29,7 +31,33 @@ pub fn Actions.add<E: Shown>(edit self, name: Str, action: concurrent fn(Asset) 
 
   @stored.push(Action {
     name,
-    run: asset => action(asset) catch cause {
+    run: (asset, _) => action(asset) catch cause {
+      fail ActionFailure { tag: asset.tag, action: name, reason: "{cause}" }
+    },
+  })
+}
+
+// They're stored as actions, so that one loop runs both by the same rules.
+pub type Withdrawals { internal actions: Actions }
+
+internal fn Withdrawals.new() -> Withdrawals { Withdrawals { actions: Actions.new() } }
+
+// Stores a withdrawal, to run after those that were added before it. `name` is that of the action
+// that it undoes. It's given the asset's present status, and may use ports, wait and fail.
+pub fn Withdrawals.add<E: Shown>(
+  edit self,
+  name: Str,
+  withdrawal: concurrent fn(Asset, Status) fails E,
+) {
+  from withdrawal
+
+  claim @actions.stored.size == old @actions.stored.size + 1
+  claim (old @actions.stored).is_prefix_of(@actions.stored)
+  claim @actions.stored[old @actions.stored.size].name == name
+
+  @actions.stored.push(Action {
+    name,
+    run: (asset, status) => withdrawal(asset, status) catch cause {
       fail ActionFailure { tag: asset.tag, action: name, reason: "{cause}" }
     },
   })
@@ -86,6 +114,6 @@ internal fn Actions.attempt(
 ) -> ActionFailure? {
   proved require position < @stored.size and @stored[position].name == name and row < findings.size
 
-  @stored[position].run(findings[row].asset) catch failure { return failure }
+  @stored[position].run(findings[row].asset, findings[row].status) catch failure { return failure }
   none
 }

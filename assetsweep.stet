@@ -1,5 +1,5 @@
-// Reconciles an asset register with the tags that overlapping audit sweeps read, and fires the
-// caller's actions for the assets that are missing.
+// Reconciles an asset register with the tags that overlapping audit sweeps read, fires the caller's
+// actions for the assets that are missing, and withdraws them for those that turn up.
 
 pub module
 
@@ -13,7 +13,7 @@ import ./survey {
   Survey, has_distinct_tags, is_covered, is_registered, is_repeated, is_right, was_read,
   was_read_in_its_room,
 }
-import ./tally { Tally }
+import ./tally { Kind, Tally }
 import ./walks
 
 pub type Asset = survey.Asset
@@ -23,11 +23,12 @@ pub type Finding = survey.Finding
 pub type DuplicateTag = survey.DuplicateTag
 pub type RoomToWalk = walks.RoomToWalk
 pub type Actions = actions.Actions
+pub type Withdrawals = actions.Withdrawals
 pub type ActionFailure = actions.ActionFailure
 pub type DuplicateAction = actions.DuplicateAction
 
-// Actions run only inside a call of `fire`.
-claim never uses Actions.attempt except [Reconciliation.fire]
+// Actions and withdrawals run only inside these calls.
+claim never uses Actions.attempt except [Reconciliation.fire, Reconciliation.withdraw]
 
 // Only `reconcile` starts a fresh record of what was fired. A Tally can't be copied, and only its
 // own module can build one, so no other function here can reset a Reconciliation or build a second.
@@ -46,21 +47,35 @@ pub unique type Reconciliation {
   claim @survey.agrees_with(@findings)
   claim has_distinct_tags(@survey.register())
   claim every row: Int { @missing.has(row) == is_missing(row, @findings) }
+  claim every name: Text {
+    every row: Int {
+      if @tally.has(:action, name, row) {
+        0 <= row < @findings.size and @findings[row].status != :unchecked
+      }
+    }
+  }
   claim every pub method except [add_sweeps] { identical(@survey, old @survey) }
   claim every pub method except [add_sweeps] { @findings == old @findings }
 
-  // A method records just the attempts that it makes, even if it does so by calling `fire`, and
-  // makes none that's recorded. As no tag is in two rows, no action is tried twice for one.
-  claim every pub method {
-    every name: Text {
-      every row: Size { @tally.has(name, row) == was_tried(old @tally, name, row) }
-    }
-  }
+  // A method records just the attempts that it makes, even if it does so by calling `fire` or
+  // `withdraw`, and makes only those that are due. As no tag is in two rows, nothing is tried twice
+  // for one.
+  claim every pub method { @records_the_attempts(old self) }
   claim every pub method {
     before Actions.attempt(_, name, row, _, findings) {
       findings == old @findings
-        and is_missing(row, findings)
-        and not was_tried(old @tally, name, row)
+        and row < findings.size
+        and (old self).is_due(kind_for(findings[row].status), name, row)
+        and Actions.attempt(_, name, row) never called
+    }
+  }
+
+  // Nothing is started without a fresh look for a cancel, or once one has been seen.
+  claim every pub method {
+    before Actions.attempt(_, _, _, _, _) {
+      last should_stop returned false
+        and should_stop never returned true
+        and after Actions.attempt returned _ { should_stop called }
     }
   }
 
@@ -68,19 +83,40 @@ spec fn is_missing(row: Int, findings: [Finding]) -> Bool {
   0 <= row < findings.size and findings[row].status == :missing
 }
 
-// Whether an action has been tried for a row, before this call or in it so far.
-spec fn was_tried(earlier: Tally, name: Text, row: Size) -> Bool {
-  earlier.has(name, row) or Actions.attempt(_, name, row) called
+// What an attempt counts as, for an asset with this status.
+spec fn kind_for(status: Status) -> Kind {
+  if status == :missing { :action } else { :withdrawal }
+}
+
+// The rule as the user knows it, by status. It's kept apart from the Tally's, which the code uses.
+spec fn Reconciliation.is_due(self, kind: Kind, name: Text, row: Int) -> Bool {
+  0 <= row < @findings.size and not @tally.has(kind, name, row) and match kind {
+    :action => @findings[row].status == :missing
+    :withdrawal => @findings[row].status != :missing and @tally.has(:action, name, row)
+  }
+}
+
+spec fn Reconciliation.records_the_attempts(self, earlier: Reconciliation) -> Bool {
+  every kind: Kind {
+    every name: Text {
+      every row, finding in earlier.findings {
+        @tally.has(kind, name, row)
+          == (earlier.tally.has(kind, name, row)
+            or (kind == kind_for(finding.status) and Actions.attempt(_, name, row) called))
+      }
+    }
+  }
 }
 
 // An asset whose status was changed by adding sweeps.
 pub data Change { asset: Asset, old_status: Status, new_status: Status }
 
-// What `fire` fails with, once it has tried all that it can.
+// What `fire` and `withdraw` fail with, once they've tried all that they can.
 pub data Unfinished {
   failures: List<ActionFailure>,
 
-  // How many missing assets have one of this call's actions untried, because the task was canceled.
+  // How many assets still have one of this call's actions or withdrawals due, because the task was
+  // canceled.
   waiting: Size,
 }
 
@@ -99,11 +135,7 @@ Unfinished is Shown {
 pub fn reconcile(register: [Asset], sweeps: [Sweep]) -> Reconciliation fails DuplicateTag {
   claim succeeds == has_distinct_tags(register)
   claim if fails DuplicateTag { tag } { is_repeated(tag, register) }
-  claim if succeeds {
-    every name: Text {
-      every row: Int { not result.tally.has(name, row) }
-    }
-  }
+  claim if succeeds { result.tally.is_blank() }
 
   claim if succeeds {
     result.survey.register() == register and result.survey.all_sweeps() == sweeps
@@ -236,22 +268,20 @@ pub fn Reconciliation.fire(edit self, set_up: scope fn(edit Actions))
   }
 
   // Each attempt is the first that's left of this call's: by asset, and then in the order added.
-  claim before Actions.attempt(_, name, row, position, _) { is_next(old self, name, row, position) }
-
-  // No action is started without a fresh look for a cancel, or once one has been seen.
-  claim before Actions.attempt(_, _, _, _, _) {
-    last should_stop returned false
-      and should_stop never returned true
-      and after Actions.attempt returned _ { should_stop called }
+  claim before Actions.attempt(_, name, row, position, _) {
+    (old self).is_next(:action, name, row, position)
   }
 
   // Only a cancel leaves an asset waiting, and the caller is told.
-  claim if are_distinct(given_names()) { @is_done() or (fails and should_stop returned true) }
+  claim if are_distinct(given_names()) {
+    @is_done(:action) or (fails and should_stop returned true)
+  }
 
   // It fails exactly when something is left undone, and says just what.
-  claim succeeds == (are_distinct(given_names()) and @is_done() and failures_so_far().is_empty())
+  claim succeeds
+    == (are_distinct(given_names()) and @is_done(:action) and failures_so_far().is_empty())
   claim if fails Unfinished { failures, waiting } {
-    failures == failures_so_far() and waiting == @tally.waiting(given_names(), @missing).count()
+    failures == failures_so_far() and @has_waiting(:action, waiting)
   }
 
   // The harm: no ticket is opened for an asset that isn't missing.
@@ -261,20 +291,66 @@ pub fn Reconciliation.fire(edit self, set_up: scope fn(edit Actions))
   }
 
   // The other harm: no ticket is opened twice, by this call alone or by it and an earlier one.
-  claim before Actions.attempt(_, name, row, _, findings) {
-    row < findings.size and every other, finding in old @findings {
-      finding.asset.tag != findings[row].asset.tag or not was_tried(old @tally, name, other)
-    }
-  }
+  claim before Actions.attempt(_, name, row, _, _) { (old self).is_first_try(:action, name, row) }
 
   runs.keeping(() => {
     var stored = Actions.new()
     set_up(edit stored)
-    @fire_stored(stored)
+    @run(:action, stored)
   })
 }
 
-// The names of this call's actions, in the order that it added them.
+// Undoes what was fired for the assets that are no longer missing, in the register's order. Each
+// withdrawal that `set_up` adds is tried once for each of them that the action of its name was
+// tried for, even if that failed. Failures, cancels and deadlines are handled as they are by
+// `fire`.
+pub fn Reconciliation.withdraw(edit self, set_up: scope fn(edit Withdrawals))
+    fails Unfinished | DuplicateAction uses tasks {
+  // A call is refused exactly when it repeats a name, and then it does nothing.
+  claim (fails DuplicateAction { .. }) == not are_distinct(given_names())
+  claim if fails DuplicateAction { name } {
+    is_first_repeat(name, given_names()) and Actions.attempt never called
+  }
+
+  // Each attempt is the first that's left of this call's: by asset, and then in the order added.
+  claim before Actions.attempt(_, name, row, position, _) {
+    (old self).is_next(:withdrawal, name, row, position)
+  }
+
+  // Only a cancel leaves an asset waiting, and the caller is told.
+  claim if are_distinct(given_names()) {
+    @is_done(:withdrawal) or (fails and should_stop returned true)
+  }
+
+  // It fails exactly when something is left undone, and says just what.
+  claim succeeds
+    == (are_distinct(given_names()) and @is_done(:withdrawal) and failures_so_far().is_empty())
+  claim if fails Unfinished { failures, waiting } {
+    failures == failures_so_far() and @has_waiting(:withdrawal, waiting)
+  }
+
+  // The harm: nobody is told to stop looking for an asset that no reader saw, or that they were
+  // never asked to look for.
+  claim before Actions.attempt(_, name, row, _, findings) {
+    row < findings.size
+      and findings[row].status is :found | :misplaced
+      and was_read(findings[row].asset.tag, (old @survey).all_sweeps())
+      and (old @tally).has(:action, name, row)
+  }
+
+  // The other harm: no ticket is closed twice, by this call alone or by it and an earlier one.
+  claim before Actions.attempt(_, name, row, _, _) {
+    (old self).is_first_try(:withdrawal, name, row)
+  }
+
+  runs.keeping(() => {
+    var stored = Withdrawals.new()
+    set_up(edit stored)
+    @run(:withdrawal, stored.actions)
+  })
+}
+
+// The names of this call's actions or withdrawals, in the order that it added them.
 spec fn given_names() -> [Text] { Actions.names.calls.flat_map(call => call.result else []) }
 
 // The failures of this call's attempts, in order.
@@ -282,48 +358,71 @@ spec fn failures_so_far() -> [ActionFailure] {
   Actions.attempt.calls.filter_map(call => call.result else none)
 }
 
-// Whether none of this call's actions is left for any missing asset.
-spec fn Reconciliation.is_done(self) -> Bool {
-  every row, finding in @findings {
-    every name in given_names() { finding.status != :missing or @tally.has(name, row) }
+// Whether none of this call's names is still due for any asset.
+spec fn Reconciliation.is_done(self, kind: Kind) -> Bool {
+  every row in 0..@findings.size {
+    every name in given_names() { not @is_due(kind, name, row) }
   }
 }
 
-// Whether this is one of this call's actions, and none that comes before it is left.
-spec fn is_next(earlier: Reconciliation, name: Text, row: Size, position: Size) -> Bool {
-  given_names().get(position) == name and every at, finding in earlier.findings {
+// Whether this many assets still have one of this call's names due.
+spec fn Reconciliation.has_waiting(self, kind: Kind, count: Int) -> Bool {
+  any rows: BitSet {
+    rows.count() == count and every row: Int {
+      rows.has(row) == any name in given_names() { @is_due(kind, name, row) }
+    }
+  }
+}
+
+// Whether this is one of this call's names, and each that was due before it has been tried.
+spec fn Reconciliation.is_next(self, kind: Kind, name: Text, row: Size, position: Size) -> Bool {
+  given_names().get(position) == name and every at in 0..@findings.size {
     every i, other in given_names() {
-      if finding.status == :missing and (at < row or (at == row and i < position)) {
-        was_tried(earlier.tally, other, at)
+      if @is_due(kind, other, at) and (at < row or (at == row and i < position)) {
+        Actions.attempt(_, other, at) called
       }
     }
   }
 }
 
-fn Reconciliation.fire_stored(edit self, stored: Actions) fails Unfinished | DuplicateAction {
+// Whether this name is untried for this row's tag, both before this call and in it so far.
+spec fn Reconciliation.is_first_try(self, kind: Kind, name: Text, row: Size) -> Bool {
+  row < @findings.size and every other, finding in @findings {
+    if finding.asset.tag == @findings[row].asset.tag {
+      not @tally.has(kind, name, other) and Actions.attempt(_, name, other) never called
+    }
+  }
+}
+
+fn Reconciliation.run(edit self, kind: Kind, stored: Actions) fails Unfinished | DuplicateAction {
   names = stored.names()
   if first_repeat(names) is some(name) { fail DuplicateAction { name } }
 
-  failures = @attempt_due(stored, names)
-  waiting = @tally.waiting(names, @missing)
+  failures = @attempt_due(kind, stored, names)
+  waiting = @tally.waiting(kind, names, @missing)
   if not waiting.is_empty() or not failures.is_empty() {
     fail Unfinished { failures, waiting: waiting.count() }
   }
 }
 
 // Makes attempts until none is left or the task is canceled, and returns their failures.
-fn Reconciliation.attempt_due(edit self, stored: Actions, names: [Text]) -> List<ActionFailure> {
+fn Reconciliation.attempt_due(
+  edit self,
+  kind: Kind,
+  stored: Actions,
+  names: [Text],
+) -> List<ActionFailure> {
   proved require stored.are_named(names) and are_distinct(names)
 
-  waiting = @tally.waiting(names, @missing)
+  waiting = @tally.waiting(kind, names, @missing)
   var failures = List<ActionFailure>(), next = 0
   while waiting.first_from(next) is some(row) {
     for position, name in names {
-      if not @tally.is_due(name, row, @missing) { continue }
+      if not @tally.is_due(kind, name, row, @missing) { continue }
       if should_stop() { return failures }
 
       // It's recorded first, so that nothing an action does can lead to a second attempt.
-      @tally.record(name, row)
+      @tally.record(kind, name, row)
       if stored.attempt(name, row, position, @findings) is some(failure) { failures.push(failure) }
     }
 

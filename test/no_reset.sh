@@ -1,5 +1,5 @@
 #!/bin/sh
-# A new function in assetsweep.stet can't make a reconciliation forget what it has fired.
+# A new function in assetsweep.stet can't make a reconciliation forget what it has fired or withdrawn.
 set -e
 folder=$(mktemp -d)
 trap 'rm -r "$folder"' EXIT
@@ -24,7 +24,7 @@ rebuild='-> Reconciliation { Reconciliation { findings: r.findings, survey: r.su
 
 refuses missing-field "pub fn again(r: Reconciliation) $rebuild } }"
 refuses other-route "pub fn again(r: Reconciliation) $rebuild, tally: Tally.new() } }"
-refuses private-field "pub fn again(r: Reconciliation) $rebuild, tally: Tally { fired: Map() } } }"
+refuses private-field "pub fn again(r: Reconciliation) $rebuild, tally: Tally { fired: Map(), withdrawn: Map() } } }"
 refuses take-needed "pub fn again(r: Reconciliation) $rebuild, tally: r.tally } }"
 refuses other-route "pub fn reset(edit r: Reconciliation) { r.tally = Tally.new() }"
 

@@ -1,6 +1,8 @@
 // Audits that are walked again, in worked examples.
 
-import assetsweep { ActionFailure, Asset, Reconciliation, Sweep, Unfinished, reconcile }
+import assetsweep {
+  ActionFailure, Asset, DuplicateAction, Reconciliation, Sweep, Unfinished, reconcile,
+}
 import tasks
 
 shared type Journal { entries: List<Text> = [] }
@@ -54,9 +56,11 @@ fn readers(reconciliation: Reconciliation, tag: Str) -> List<Text> {
 
 data Problem {}
 
-// Every attempt works but the one that `stalls` until a deadline cuts it off.
-fn attempt(entry: Str, stalls: Text?) {
+// Every attempt works but the one that `breaks`, and the one that `stalls` until a deadline cuts it
+// off.
+fn attempt(entry: Str, stalls: Text?, breaks: Text? = none) {
   Attempts.note(entry)
+  if entry == breaks { fail Problem {} }
   if entry == stalls and tasks.sleep(1h) is not :woke { fail Problem {} }
 }
 
@@ -64,6 +68,21 @@ fn fire(edit reconciliation: Reconciliation, names: List<Text>, stalls: Text? = 
   tasks.limit_waits(10s, () => reconciliation.fire(actions => {
     for name in names {
       actions.add(name, asset => attempt("{name} {asset.tag}", stalls))
+    }
+  }))
+}
+
+fn withdraw(
+  edit reconciliation: Reconciliation,
+  names: List<Text>,
+  stalls: Text? = none,
+  breaks: Text? = none,
+) {
+  tasks.limit_waits(10s, () => reconciliation.withdraw(withdrawals => {
+    for name in names {
+      withdrawals.add(name, (asset, status) => {
+        attempt("undo {name} {asset.tag} {status.name}", stalls, breaks)
+      })
     }
   }))
 }
@@ -76,7 +95,7 @@ test "sweeps that tell nothing new change no status, but still count as readers"
   expect readers(reconciliation, "kettle") == ["morning", "morning"]
 }
 
-test "each round fires for the assets that are missing by then" {
+test "each round fires for the assets that are missing by then, and withdraws for the rest" {
   var reconciliation = audit()
   fire(edit reconciliation, ["ticket"])
   expect Attempts.drain() == ["ticket scope", "ticket pump"]
@@ -96,8 +115,17 @@ test "each round fires for the assets that are missing by then" {
   fire(edit reconciliation, both)
   expect Attempts.drain() == ["notice scope", "ticket drill", "notice drill"]
 
+  withdraw(edit reconciliation, both)
+  expect Attempts.drain() == ["undo ticket pump misplaced"]
+
+  withdraw(edit reconciliation, both)
+  expect Attempts.drain().is_empty()
+
   expect add(edit reconciliation, [evening])
     == ["scope: missing to found", "pump: misplaced to found"]
+
+  withdraw(edit reconciliation, ["notice", "ticket"])
+  expect Attempts.drain() == ["undo notice scope found", "undo ticket scope found"]
 
   fire(edit reconciliation, ["ticket", "notice", "log"])
   expect Attempts.drain() == ["log drill"]
@@ -118,6 +146,9 @@ test "a status that an asset only passes through in one call isn't reported" {
 
   fire(edit reconciliation, ["ticket"])
   expect Attempts.drain() == ["ticket scope", "ticket pump"]
+
+  withdraw(edit reconciliation, ["ticket"])
+  expect Attempts.drain().is_empty()
 }
 
 test "an asset that becomes missing gets its actions, wherever it stands in the register" {
@@ -145,7 +176,7 @@ test "an asset that becomes missing gets its actions, wherever it stands in the 
   expect Attempts.drain() == ["ticket fan"]
 }
 
-test "an asset that turns up gets no more actions, and isn't waiting for them" {
+test "an asset that turns up gets no more actions, and one that was cut off is withdrawn" {
   var reconciliation = audit()
   expect fire(edit reconciliation, both, stalls: "ticket scope") fails Unfinished {
     failures: [ActionFailure { tag: "scope", action: "ticket", .. }],
@@ -157,4 +188,55 @@ test "an asset that turns up gets no more actions, and isn't waiting for them" {
   _ = add(edit reconciliation, [evening])
   fire(edit reconciliation, both)
   expect Attempts.drain().is_empty()
+
+  withdraw(edit reconciliation, both)
+  expect Attempts.drain() == ["undo ticket scope found"]
+}
+
+test "a withdrawal that fails or is cut off isn't retried, and holds up no other" {
+  var reconciliation = audit()
+  fire(edit reconciliation, both)
+  _ = add(edit reconciliation, [evening])
+  expect Attempts.drain().size == 4
+
+  expect withdraw(edit reconciliation, both, stalls: "undo ticket scope found") fails Unfinished {
+    failures: [ActionFailure { tag: "scope", action: "ticket", reason: "Problem" }],
+    waiting: 2,
+  }
+
+  expect Attempts.drain() == ["undo ticket scope found"]
+
+  expect withdraw(edit reconciliation, both, breaks: "undo notice scope found") fails Unfinished {
+    failures: [ActionFailure { tag: "scope", action: "notice", reason: "Problem" }],
+    waiting: 0,
+  }
+
+  expect Attempts.drain()
+    == ["undo notice scope found", "undo ticket pump found", "undo notice pump found"]
+
+  withdraw(edit reconciliation, both)
+  expect Attempts.drain().is_empty()
+}
+
+test "a withdrawal isn't used up while its asset is missing, by a refusal, or past a deadline" {
+  var reconciliation = audit()
+  fire(edit reconciliation, ["ticket"])
+  expect Attempts.drain().size == 2
+
+  withdraw(edit reconciliation, ["ticket"])
+  _ = add(edit reconciliation, [evening])
+  expect withdraw(edit reconciliation, ["ticket", "ticket"]) fails DuplicateAction {
+    name: "ticket",
+  }
+
+  tasks.limit_waits(1s, () => {
+    _ = tasks.sleep(2s)
+    withdraw(edit reconciliation, ["Ticket"])
+    expect withdraw(edit reconciliation, ["ticket"]) fails Unfinished { failures: [], waiting: 2 }
+  })
+
+  expect Attempts.drain().is_empty()
+
+  withdraw(edit reconciliation, ["ticket"])
+  expect Attempts.drain() == ["undo ticket scope found", "undo ticket pump found"]
 }

@@ -1,8 +1,9 @@
-import assetsweep { ActionFailure, Asset, Reconciliation, Sweep, Unfinished, reconcile }
+import assetsweep { ActionFailure, Asset, Reconciliation, Status, Sweep, Unfinished, reconcile }
 import tasks
 
 port Desk {
   open_ticket(tag: Str) within 5s -> opened | refused
+  close_ticket(tag: Str) within 5s -> closed
   notify(custodian: Str, tag: Str) within 5s -> sent
 }
 
@@ -14,6 +15,11 @@ FakeDesk is Desk {
     :opened
   }
 
+  fn close_ticket(edit self, tag: Str) -> Desk.close_ticket {
+    @done.push("close {tag}")
+    :closed
+  }
+
   fn notify(edit self, custodian: Str, tag: Str) -> Desk.notify {
     @done.push("tell {custodian} {tag}")
     :sent
@@ -23,6 +29,7 @@ FakeDesk is Desk {
 with Desk = FakeDesk {}
 
 data NoTicket {}
+data NotClosed {}
 data NoCustodian {}
 data NotSent {}
 
@@ -124,6 +131,32 @@ test "when calls and replies are lost, nothing is done twice or dropped unreport
   for i, (tag, action) in steps {
     expect Desk.done.has(all_actions[i])
       or failures.any(failure => failure.tag == tag and failure.action == action)
+  }
+}
+
+fn close_ticket(asset: Asset, _status: Status) {
+  if Desk.close_ticket(asset.tag) is not :closed { fail NotClosed {} }
+}
+
+test "when calls and replies are lost, no ticket is closed twice or left open unreported" {
+  var reconciliation = audit(), failures = List<ActionFailure>()
+  fire(edit reconciliation)
+  _ = reconciliation.add_sweeps([Sweep { name: "again", rooms: ["lab"], tags: ["scope", "drill"] }])
+  simulate(() => {
+    for _ in 0..2 {
+      reconciliation.withdraw(
+        withdrawals => withdrawals.add("ticket", close_ticket)
+      ) catch Unfinished(unfinished) {
+        failures.extend(unfinished.failures)
+      }
+    }
+  })
+
+  closed = Desk.done[all_actions.size..]
+  due: List<Text> = ["close drill", "close scope"]
+  expect closed.sorted() == due.filter(entry => closed.has(entry))
+  for tag in ["scope", "drill"] {
+    expect closed.has("close {tag}") or failures.any(failure => failure.tag == tag)
   }
 }
 

@@ -61,7 +61,7 @@ pub unique type Reconciliation {
   // `withdraw`, and makes only those that are due. As no tag is in two rows, nothing is tried twice
   // for one.
   claim every pub method { @records_the_attempts(old self) }
-  claim every pub method {
+  claim every pub method except [add_sweeps] {
     before Actions.attempt(_, name, row, _, findings) {
       findings == old @findings
         and row < findings.size
@@ -71,7 +71,7 @@ pub unique type Reconciliation {
   }
 
   // Nothing is started without a fresh look for a cancel, or once one has been seen.
-  claim every pub method {
+  claim every pub method except [add_sweeps] {
     before Actions.attempt(_, _, _, _, _) {
       last should_stop returned false
         and should_stop never returned true
@@ -143,16 +143,7 @@ pub fn reconcile(register: [Asset], sweeps: [Sweep]) -> Reconciliation fails Dup
 
   claim if succeeds { result.findings.map(finding => finding.asset) == register }
   claim if succeeds {
-    every finding in result.findings {
-      Finding { asset, status } = finding
-      is_swept = is_covered(asset.room, sweeps)
-      is_read = was_read(asset.tag, sweeps)
-      is_at_home = was_read_in_its_room(asset, sweeps)
-      (status == :missing) == (is_swept and not is_read)
-        and (status == :unchecked) == (not is_swept)
-        and (status == :found) == is_at_home
-        and (status == :misplaced) == (is_swept and is_read and not is_at_home)
-    }
+    every finding in result.findings { follows_the_table(finding, sweeps) }
   }
 
   // The harm, in terms of the inputs alone: nobody is chased for an asset that a reader saw.
@@ -165,6 +156,18 @@ pub fn reconcile(register: [Asset], sweeps: [Sweep]) -> Reconciliation fails Dup
   merged = Survey.new(register, sweeps)
   findings = merged.findings()
   Reconciliation { missing: missing_rows(findings), findings, survey: merged, tally: Tally.new() }
+}
+
+// The spec's rules, which leave one status for an asset.
+spec fn follows_the_table(finding: Finding, sweeps: [Sweep]) -> Bool {
+  Finding { asset, status } = finding
+  is_swept = is_covered(asset.room, sweeps)
+  is_read = was_read(asset.tag, sweeps)
+  is_at_home = was_read_in_its_room(asset, sweeps)
+  (status == :missing) == (is_swept and not is_read)
+    and (status == :unchecked) == (not is_swept)
+    and (status == :found) == is_at_home
+    and (status == :misplaced) == (is_swept and is_read and not is_at_home)
 }
 
 fn missing_rows(findings: [Finding]) -> BitSet {
@@ -180,36 +183,121 @@ fn missing_rows(findings: [Finding]) -> BitSet {
 
 // Adds follow-up sweeps, as if `reconcile` had been given them after the others. Returns each asset
 // whose status now differs, in the register's order. It runs no action, and forgets none.
-pub fn Reconciliation.add_sweeps(edit self, sweeps: [Sweep]) -> List<Change> {
+pub fn Reconciliation.add_sweeps(edit self, sweeps: [Sweep]) -> List<Change> uses nothing {
+  // Every answer is claimed in terms of these two, so it can't matter how the sweeps were split.
   claim @survey.register() == (old @survey).register()
   claim @survey.all_sweeps() == (old @survey).all_sweeps() + sweeps
-  claim identical(@tally, old @tally)
-  claim result == changes_between(old @findings, @findings)
+  claim @findings.map(finding => finding.asset) == @survey.register()
+  claim every finding in @findings {
+    follows_the_table(finding, (old @survey).all_sweeps() + sweeps)
+  }
 
-  stale = @survey.add_sweeps(sweeps, @findings)
+  claim identical(@tally, old @tally) and Actions.attempt never called
+
+  // It reports just the assets whose status differs, once each, in the register's order.
+  claim every change in result { is_a_change(change, old @findings, @findings) }
+  claim every row, finding in old @findings {
+    Finding { asset, status } = finding
+    status == @findings[row].status
+      or result.has(Change { asset, old_status: status, new_status: @findings[row].status })
+  }
+
+  claim are_in_order(result, @survey.register())
+
+  // The harm: an asset that has turned up is never chased again, so no withdrawal comes too soon.
+  claim every row, finding in old @findings {
+    if finding.status is :found | :misplaced { @findings[row].status is :found | :misplaced }
+  }
+
+  spec earlier = @findings
+  rows = @survey.add_sweeps(sweeps, @findings).list()
+  prove every j in 0..rows.size {
+    every i in 0..j { rows[i] < rows[j] }
+  }
+
+  prove every row in rows { row < @findings.size }
   var changes = List<Change>()
-  for row in stale.list() {
+  spec var changed = List<Size>()
+  for at, row in rows {
+    invariant @findings.size == earlier.size
+    invariant every other, finding in @findings {
+      finding.asset == earlier[other].asset
+        and if rows[..at].has(other) {
+          is_right(finding.status, finding.asset, @survey.all_sweeps())
+        } else {
+          finding.status == earlier[other].status
+        }
+    }
+
+    invariant every other: Int { @missing.has(other) == is_missing(other, @findings) }
+    invariant changed.size == changes.size and every i, other in changed {
+      other < earlier.size
+        and (at == rows.size or other < rows[at])
+        and changes[i].asset == earlier[other].asset
+        and changes[i].old_status == earlier[other].status
+        and changes[i].new_status == @findings[other].status
+        and changes[i].old_status != changes[i].new_status
+    }
+
+    invariant every j in 0..changed.size {
+      every i in 0..j { changed[i] < changed[j] }
+    }
+
+    invariant every other, finding in @findings {
+      finding.status == earlier[other].status or changed.has(other)
+    }
+
     old_status = @findings[row].status
     new_status = @survey.status_at(row)
     if new_status == old_status { continue }
 
     changes.push(Change { asset: @findings[row].asset, old_status, new_status })
+    spec changed = changed + [row]
     @findings[row].status = new_status
     if new_status == :missing { @missing.add(row) } else { @missing.remove(row) }
+  }
+
+  prove @survey.agrees_with(@findings)
+  prove every row, finding in earlier {
+    never_goes_back(finding.status, @findings[row].status)
+  } by {
+    only_moves_on(finding, @findings[row].status, (old @survey).all_sweeps(), sweeps)
   }
 
   changes
 }
 
-spec fn changes_between(earlier: [Finding], later: [Finding]) -> [Change] {
-  before = earlier.last() else return []
-  after = later.get(earlier.size - 1) else return []
-  changes_between(earlier[..earlier.size - 1], later)
-    + if before.status == after.status {
-      []
-    } else {
-      [Change { asset: before.asset, old_status: before.status, new_status: after.status }]
+spec fn is_a_change(change: Change, earlier: [Finding], later: [Finding]) -> Bool {
+  change.old_status != change.new_status
+    and earlier.has(Finding { asset: change.asset, status: change.old_status })
+    and later.has(Finding { asset: change.asset, status: change.new_status })
+}
+
+spec fn are_in_order(changes: [Change], register: [Asset]) -> Bool {
+  every j in 0..changes.size {
+    every i in 0..j {
+      every a, first in register {
+        every b, second in register {
+          if first == changes[i].asset and second == changes[j].asset { a < b }
+        }
+      }
     }
+  }
+}
+
+spec fn never_goes_back(earlier: Status, later: Status) -> Bool {
+  match earlier {
+    :unchecked => true
+    :missing => later != :unchecked
+    :misplaced => later is :misplaced | :found
+    :found => later == :found
+  }
+}
+
+proof fn only_moves_on(finding: Finding, later: Status, sweeps: [Sweep], more: [Sweep]) {
+  require is_right(finding.status, finding.asset, sweeps)
+  require is_right(later, finding.asset, sweeps + more)
+  claim never_goes_back(finding.status, later)
 }
 
 // Returns the assets that have this status, in the register's order.
@@ -400,6 +488,13 @@ fn Reconciliation.run(edit self, kind: Kind, stored: Actions) fails Unfinished |
 
   failures = @attempt_due(kind, stored, names)
   waiting = @tally.waiting(kind, names, @missing)
+  prove given_names() == names
+  prove every row: Int {
+    waiting.has(row) == any name in names { @is_due(kind, name, row) }
+  }
+
+  prove @has_waiting(kind, waiting.count())
+  prove waiting.is_empty() == @is_done(kind)
   if not waiting.is_empty() or not failures.is_empty() {
     fail Unfinished { failures, waiting: waiting.count() }
   }
@@ -417,7 +512,15 @@ fn Reconciliation.attempt_due(
   waiting = @tally.waiting(kind, names, @missing)
   var failures = List<ActionFailure>(), next = 0
   while waiting.first_from(next) is some(row) {
+    invariant failures == failures_so_far() and should_stop never returned true
+    invariant (old self).has_reached(kind, names, next, 0)
+    invariant adds_the_attempts(kind, old @tally, @tally)
+
     for position, name in names {
+      invariant failures == failures_so_far() and should_stop never returned true
+      invariant (old self).has_reached(kind, names, row, position)
+      invariant adds_the_attempts(kind, old @tally, @tally)
+
       if not @tally.is_due(kind, name, row, @missing) { continue }
       if should_stop() { return failures }
 
@@ -429,7 +532,50 @@ fn Reconciliation.attempt_due(
     next = row + 1
   }
 
+  prove every row in 0..@findings.size {
+    every name in names {
+      if (old self).is_due(kind, name, row) {
+        waiting.has(row) and Actions.attempt(_, name, row) called
+      }
+    }
+  }
+
+  prove every row in 0..@findings.size {
+    every name in names { not @is_due(kind, name, row) }
+  }
+
   failures
+}
+
+// Whether the attempts so far are just those that were due, up to this row and position.
+spec fn Reconciliation.has_reached(
+  self,
+  kind: Kind,
+  names: [Text],
+  row: Int,
+  position: Int,
+) -> Bool {
+  every name: Text {
+    every at: Size {
+      (Actions.attempt(_, name, at) called)
+        == (@is_due(kind, name, at)
+          and ((at < row and names.has(name)) or (at == row and names[..position].has(name))))
+    }
+  }
+}
+
+spec fn adds_the_attempts(kind: Kind, earlier: Tally, later: Tally) -> Bool {
+  every any_kind: Kind {
+    every name: Text {
+      every row: Int {
+        later.has(any_kind, name, row)
+          == (earlier.has(any_kind, name, row)
+            or (any_kind == kind
+              and 0 <= row <= Size.largest()
+              and Actions.attempt(_, name, row) called))
+      }
+    }
+  }
 }
 
 // A canceled task's waits all fail, so going on would use up every action that's left for nothing.

@@ -222,20 +222,77 @@ pub fn Survey.add_sweeps(edit self, sweeps: [Sweep], findings: [Finding]) -> Bit
   }
 
   var stale = BitSet.new()
-  for sweep in sweeps {
+  for at, sweep in sweeps {
+    invariant @register() == (old self).register()
+    invariant @all_sweeps() == (old self).all_sweeps() + sweeps[..at]
+    invariant every row: Int {
+      if stale.has(row) { 0 <= row < findings.size }
+    }
+
+    invariant every row, finding in findings {
+      stale.has(row) or is_right(finding.status, finding.asset, @all_sweeps())
+    }
+
     @mark_newly_covered(sweep, edit stale)
     @mark_turned_up(sweep, findings, edit stale)
+    prove every row, finding in findings {
+      stale.has(row) or is_right(finding.status, finding.asset, @all_sweeps() + [sweep])
+    } by {
+      stays_right(finding, @all_sweeps(), sweep)
+    }
+
     @add_sweep(sweep)
   }
 
   stale
 }
 
+// Whether this sweep's reads change a finding that was right before it.
+spec fn turns_up(finding: Finding, sweep: Sweep) -> Bool {
+  sweep.tags.has(finding.asset.tag)
+    and (finding.status == :missing
+      or (finding.status == :misplaced and sweep.rooms.has(finding.asset.room)))
+}
+
+proof fn stays_right(finding: Finding, sweeps: [Sweep], sweep: Sweep) {
+  claim if is_right(finding.status, finding.asset, sweeps)
+      and not turns_up(finding, sweep)
+      and (is_covered(finding.asset.room, sweeps) or not sweep.rooms.has(finding.asset.room)) {
+    is_right(finding.status, finding.asset, sweeps + [sweep])
+  }
+}
+
 fn Survey.mark_newly_covered(self, sweep: Sweep, edit rows: BitSet) {
-  for name in Set.of(sweep.rooms) {
+  claim @only_gains(rows, old rows)
+  claim every row, asset in @register() {
+    rows.has(row) or is_covered(asset.room, @all_sweeps()) or not sweep.rooms.has(asset.room)
+  }
+
+  names = Set.of(sweep.rooms).keys()
+  for done, name in names {
+    invariant @only_gains(rows, old rows)
+    invariant every id: Id<Asset> {
+      if @assets.has(id) and names[..done].has(@assets.at(id).room) {
+        rows.has(@assets.by_id.position_of(id)) or is_covered(@assets.at(id).room, @all_sweeps())
+      }
+    }
+
     room = @rooms.find(name) else continue
     if @rooms.at(room).is_covered { continue }
-    for asset in @homes.members_of(room) { rows.add(@assets.by_id.position_of(asset)) }
+
+    spec earlier = rows
+    members = @homes.members_of(room)
+    for at, asset in members {
+      invariant @only_gains(rows, earlier)
+      invariant every i in 0..at { rows.has(@assets.by_id.position_of(members[i])) }
+
+      rows.add(@assets.by_id.position_of(asset))
+    }
+  }
+
+  prove every row, asset in @register() {
+    id = @assets.by_id.id_at(row)
+    @assets.has(id) and @assets.at(id) == asset and @assets.by_id.position_of(id) == row
   }
 }
 
@@ -243,18 +300,38 @@ fn Survey.mark_newly_covered(self, sweep: Sweep, edit rows: BitSet) {
 // readers, and a tag beside a corridor may be read on every walk.
 fn Survey.mark_turned_up(self, sweep: Sweep, findings: [Finding], edit rows: BitSet) {
   proved require findings.size == @register().size
+  proved require every row, finding in findings { finding.asset == @register()[row] }
+  claim @only_gains(rows, old rows)
+  claim every row, finding in findings { rows.has(row) or not turns_up(finding, sweep) }
+
+  prove every row, finding in findings {
+    id = @assets.by_id.id_at(row)
+    @assets.find(finding.asset.tag) == id and @assets.by_id.position_of(id) == row
+  }
 
   rooms = Set.of(sweep.rooms)
-  for tag in sweep.tags {
+  for at, tag in sweep.tags {
+    invariant @only_gains(rows, old rows)
+    invariant every other, finding in findings {
+      if sweep.tags[..at].has(finding.asset.tag) and turns_up(finding, sweep) { rows.has(other) }
+    }
+
     asset = @assets.find(tag) else continue
     row = @assets.by_id.position_of(asset)
     is_news = match findings[row].status {
       :missing => true
-      :misplaced => rooms.has(@assets.at(asset).room)
+      :misplaced => rooms.has(findings[row].asset.room)
       :found | :unchecked => false
     }
 
     if is_news { rows.add(row) }
+  }
+}
+
+// Whether `rows` has all of `earlier`, and otherwise only rows of the register.
+spec fn Survey.only_gains(self, rows: BitSet, earlier: BitSet) -> Bool {
+  every row: Int {
+    rows.has(row) == earlier.has(row) or (rows.has(row) and 0 <= row < @register().size)
   }
 }
 

@@ -341,7 +341,11 @@ pub fn Reconciliation.unknown_tags(self) -> List<Text> {
 
 // Returns each room that's the recorded room of a missing or unchecked asset, with those assets.
 // The room with the most comes first. Ties go to the one that the register names first, in any row.
-pub fn Reconciliation.rooms_to_walk(self) -> List<RoomToWalk> { walks.rooms_to_walk(@findings) }
+pub fn Reconciliation.rooms_to_walk(self) -> List<RoomToWalk> {
+  claim walks.are_the_rooms_to_walk(result, @findings)
+
+  walks.rooms_to_walk(@findings)
+}
 
 // Fires the actions that `set_up` adds, for each asset that's missing now, in the register's order.
 // Each name is tried at most once for an asset, so an action that failed isn't tried again, even by

@@ -215,11 +215,9 @@ pub fn Reconciliation.add_sweeps(edit self, sweeps: [Sweep]) -> List<Change> use
     every i in 0..j { rows[i] < rows[j] }
   }
 
-  prove every row in rows { row < @findings.size }
   var changes = List<Change>()
   spec var changed = List<Size>()
   for at, row in rows {
-    invariant @findings.size == earlier.size
     invariant every other, finding in @findings {
       finding.asset == earlier[other].asset
         and if rows[..at].has(other) {

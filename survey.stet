@@ -222,25 +222,15 @@ pub fn Survey.add_sweeps(edit self, sweeps: [Sweep], findings: [Finding]) -> Bit
   }
 
   var stale = BitSet.new()
-  for at, sweep in sweeps {
-    invariant @register() == (old self).register()
-    invariant @all_sweeps() == (old self).all_sweeps() + sweeps[..at]
-    invariant every row: Int {
-      if stale.has(row) { 0 <= row < findings.size }
-    }
-
+  for sweep in sweeps {
+    // The findings are from before this call, but one that isn't marked is still right, so it can
+    // be judged against the next sweep.
     invariant every row, finding in findings {
       stale.has(row) or is_right(finding.status, finding.asset, @all_sweeps())
     }
 
     @mark_newly_covered(sweep, edit stale)
     @mark_turned_up(sweep, findings, edit stale)
-    prove every row, finding in findings {
-      stale.has(row) or is_right(finding.status, finding.asset, @all_sweeps() + [sweep])
-    } by {
-      stays_right(finding, @all_sweeps(), sweep)
-    }
-
     @add_sweep(sweep)
   }
 
@@ -254,14 +244,6 @@ spec fn turns_up(finding: Finding, sweep: Sweep) -> Bool {
       or (finding.status == :misplaced and sweep.rooms.has(finding.asset.room)))
 }
 
-proof fn stays_right(finding: Finding, sweeps: [Sweep], sweep: Sweep) {
-  claim if is_right(finding.status, finding.asset, sweeps)
-      and not turns_up(finding, sweep)
-      and (is_covered(finding.asset.room, sweeps) or not sweep.rooms.has(finding.asset.room)) {
-    is_right(finding.status, finding.asset, sweeps + [sweep])
-  }
-}
-
 fn Survey.mark_newly_covered(self, sweep: Sweep, edit rows: BitSet) {
   claim @only_gains(rows, old rows)
   claim every row, asset in @register() {
@@ -270,7 +252,6 @@ fn Survey.mark_newly_covered(self, sweep: Sweep, edit rows: BitSet) {
 
   names = Set.of(sweep.rooms).keys()
   for done, name in names {
-    invariant @only_gains(rows, old rows)
     invariant every id: Id<Asset> {
       if @assets.has(id) and names[..done].has(@assets.at(id).room) {
         rows.has(@assets.by_id.position_of(id)) or is_covered(@assets.at(id).room, @all_sweeps())

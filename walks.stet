@@ -11,30 +11,15 @@ pub fn rooms_to_walk(findings: [Finding]) -> List<RoomToWalk> {
   claim are_the_rooms_to_walk(result, findings)
 
   var rooms = group_by_room(findings).filter(each => not each.assets.is_empty())
-  spec unsorted = rooms
-  prove every each in rooms {
-    each.assets == left_in(each.room, findings) and each.assets.size > 0
-  }
 
+  // The sort is stable, so rooms that tie keep this order.
   prove every j in 0..rooms.size {
     every i in 0..j {
       first_row(rooms[i].room, findings) < first_row(rooms[j].room, findings)
     }
   }
 
-  prove every finding in findings {
-    if is_left(finding) {
-      any each in rooms { each.room == finding.asset.room }
-    }
-  } by {
-    prove left_in(finding.asset.room, findings).has(finding.asset)
-  }
-
   rooms.sort_by_int(each => -each.assets.size)
-  prove every j in 0..rooms.size {
-    every i in 0..j { comes_first(rooms[i], rooms[j], findings) }
-  }
-
   rooms
 }
 

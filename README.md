@@ -1,8 +1,8 @@
 # assetsweep
-A Stet package that reconciles an asset register with the tags read by overlapping audit sweeps, and fires your actions, such as opening a ticket, for the assets that are missing.
+A Stet package that reconciles an asset register with the tags read by overlapping audit sweeps, and fires your actions, such as opening a ticket, for the assets that are missing. It takes follow-up sweeps too, and withdraws those actions for the assets that turn up.
 
 ## Using it
-Add it to your program with `stet add DIR local/assetsweep`. To fire actions, also put `may use tasks` on an indented line below its entry in your package.stet.
+Add it to your program with `stet add DIR local/assetsweep`. To fire or withdraw actions, also put `may use tasks` on an indented line below its entry in your package.stet.
 
 ```stet
 import local/assetsweep { Asset, Sweep }
@@ -46,9 +46,13 @@ That prints `scope: found`, `drill: missing` and `please look for drill`. demo/m
 | `.sweeps_that_read(tag)` | The sweeps that read a registered asset, whose rooms are where to look for it. |
 | `.unknown_tags()` | The tags that were read but aren't in the register. |
 | `.fire(actions => …)` | Tries the actions that you add, in order, for each missing asset that hasn't had them. |
+| `.rooms_to_walk()` | Each room that has missing or unchecked assets, with those assets. The room with the most comes first, and ties go to the one that the register names first. |
+| `.add_sweeps(sweeps)` | Adds follow-up sweeps. It returns each asset whose status changed, with its `old_status` and `new_status`, in the register's order. |
+| `.withdraw(withdrawals => …)` | Tries the withdrawals that you add, in order, for each asset that had their actions and is no longer missing. |
 
 Tags and rooms are compared exactly, so give them the same case and spacing in the register and the sweeps.
 
+### Firing
 An action is known by its name, compared exactly, and each name is tried at most once for each missing asset. So you can open tickets in one call of `fire` and notify custodians in a later one. A call tries just those of its own actions that are still untried, asset by asset, in the order that it added them. One that adds two actions with one name fails with `DuplicateAction`, and runs nothing.
 
 An action may use ports, wait and fail. It counts as tried once it starts. A failure holds up no other action, and isn't retried. Once it has tried them all, `fire` fails with `Unfinished`, which lists that call's failures.
@@ -65,38 +69,104 @@ If it needs longer, a program can give it a time limit of its own, with `tasks.u
 
 Other tasks may run between two actions, even if yours never wait. So `fire` counts as a wait, and can't be called inside a shared value's method.
 
+### Walking again
+Here's a whole round: fire, list the rooms, add sweeps, withdraw, and fire again.
+
+```stet
+import local/assetsweep { Actions, Asset, Sweep }
+
+fn add_actions(edit actions: Actions) {
+  actions.add("ticket", asset => Console.print("open a ticket for {asset.tag}"))
+}
+
+fn main() {
+  register = [
+    Asset { tag: "scope", room: "lab" },
+    Asset { tag: "pump", room: "lab" },
+    Asset { tag: "drill", room: "shop" },
+  ]
+
+  morning = Sweep { name: "morning", rooms: ["lab"], tags: [] }
+  var reconciliation = assetsweep.reconcile(register, [morning])
+  reconciliation.fire(add_actions)
+
+  for walk in reconciliation.rooms_to_walk() {
+    Console.print("walk the {walk.room} for {walk.assets.map(asset => asset.tag).join(", ")}")
+  }
+
+  noon = Sweep { name: "noon", rooms: ["lab", "shop"], tags: ["scope"] }
+  for change in reconciliation.add_sweeps([noon]) {
+    Console.print("{change.asset.tag}: {change.old_status.name} to {change.new_status.name}")
+  }
+
+  reconciliation.withdraw(withdrawals => {
+    withdrawals.add("ticket", (asset, status) => {
+      Console.print("close the ticket for {asset.tag}, which is {status.name}")
+    })
+  })
+
+  reconciliation.fire(add_actions)
+}
+```
+
+```text
+open a ticket for scope
+open a ticket for pump
+walk the lab for scope, pump
+walk the shop for drill
+scope: missing to found
+drill: unchecked to missing
+close the ticket for scope, which is found
+open a ticket for drill
+```
+
+After `add_sweeps`, every answer is the one that reconciling all the sweeps at once would give. It runs no action, can't fail, and forgets nothing that was tried, so the pump gets no second ticket. `fire` then serves the assets that are missing now.
+
+Add a withdrawal under the name of the action that it undoes. It's *due* for an asset that's no longer missing, if that action was tried for it and the withdrawal hasn't been. An action that failed or was cut off counts as tried, so expect to be asked to close a ticket that was never opened. A name that was never fired isn't an error, and nothing is due for it.
+
+A withdrawal is given the asset's present status, `:found` or `:misplaced`. It's tried only once, even if a misplaced asset is found later. All that's said under Firing holds for withdrawals too, with the same failures. There, `waiting` counts the assets with one of that call's withdrawals still due.
+
+### Limits
 "At most once" is for one `Reconciliation`, which lives in memory and can't be copied. Calling `reconcile` again, as after a restart, makes a new one that fires afresh.
 
-A million assets and 20,000 sweeps take about 2 s and 700 MB in an optimized build (bench/large.stet). A development build, which `stet run` makes, checks a whole idmap each time that it grows. So its time is quadratic: under a second for 10,000 assets, and 10 to 20 s for 80,000.
+A million assets and 20,000 sweeps take about 2 s and 650 MB in an optimized build (bench/large.stet). Adding 1,000 sweeps of 25 tags to a million assets, one by one, takes about 0.1 s in all (bench/follow_ups.stet). `rooms_to_walk` reads every asset each time. A development build, which `stet run` makes, checks a whole idmap each time that it grows. So its time is quadratic: under a second for 10,000 assets, and 10 to 20 s for 80,000.
 
 ## What's proved
 - A register is refused exactly when it has a tag twice, and the refusal names such a tag. Otherwise each asset is reported once, in the register's order, with the status in the table above. So an asset that any sweep read is never missing.
 - `assets(status)` has just the assets with that status, in the register's order.
-- `sweeps_that_read` has just the sweeps that read a registered asset, whatever its status. `unknown_tags` has just the tags that some sweep read and the register lacks, once each. Firing changes none of these answers.
-- An action is tried only for missing assets, in the register's order, and never twice for one, however often `fire` is called. It's used up for just the assets that it was tried for, so a cancel costs none that hadn't started. The same goes for any public method on `edit self` that's added later, and actions are tried only inside `fire`.
-- Adding an action keeps those before it. A call tries only its own actions, asset by asset and then in the order they were added, and passes over none that's untried.
-- `fire` looks for a cancel before each action, and starts none once it has seen one. Unless the call is refused, nothing else leaves an asset waiting.
+- `sweeps_that_read` has just the sweeps that read a registered asset, whatever its status. `unknown_tags` has just the tags that some sweep read and the register lacks, once each.
+- `rooms_to_walk` has just the rooms with missing or unchecked assets, once each, with those assets in the register's order. They're ordered by how many they have, and then by their first row in the register.
+- However the sweeps are split among calls, those answers are about all of them. Firing and withdrawing change none of the answers.
+- `add_sweeps` returns just the assets whose status differs, once each, in the register's order, with the old and new status. It tries nothing and forgets nothing. An asset that's found or misplaced never becomes missing or unchecked.
+- An action is tried only for assets that are missing at that moment, and never twice for one, whatever calls are made and sweeps are added.
+- A withdrawal is tried only for a found or misplaced asset that its action was tried for, and never twice for one.
+- Each is used up for just the assets that it was tried for, so a cancel costs none that hadn't started. That, and never trying one twice, also goes for any public method on `edit self` that's added later. They're tried only inside `fire` and `withdraw`.
+
+These hold for `withdraw` and its withdrawals as they do for `fire`:
+- Adding an action keeps those before it. A call tries only its own actions, in the register's order and then in the order they were added, and passes over none that's due.
+- A call looks for a cancel before each action, and starts none once it has seen one. Unless the call is refused, nothing else leaves an asset waiting.
 - A call is refused exactly when two of its actions have one name. The refusal gives the first name to be added a second time, and nothing is tried or used up.
-- Any other call fails exactly when one of its attempts failed, or an asset is left waiting for one of its actions. `Unfinished` then has just that call's failures, in order, and the number waiting. So when `fire` succeeds, each of its actions has been tried for every missing asset.
+- Any other call fails exactly when one of its attempts failed, or an asset is left waiting for one of its actions. `Unfinished` then has just that call's failures, in order, and `waiting` is the count of a set that has just the waiting assets. So when a call succeeds, none of its actions is still due for any asset.
 
 ## What the compiler enforces
-- A `Reconciliation` can't be copied, and nor can its record of what was fired.
+- A `Reconciliation` can't be copied, and nor can its record of what was fired and withdrawn.
+- `add_sweeps` can't fail, wait or use a port.
 - Only `reconcile` starts a fresh record. So a function in assetsweep.stet that resets a `Reconciliation`, or builds a second from its fields with an empty record, doesn't compile. test/no_copy.sh and test/no_reset.sh try these.
 
 ## Where the proofs stop
 - They count *attempts*, which are calls of `Actions.attempt`, since a claim can't name the calls of a stored function. That an attempt runs your function is only tested. So is noticing a cancel, which is the one line of `should_stop`.
 - They don't cover what your actions do. If one panics or never returns, the rest aren't run and no failure is reported.
-- Those about `add` and `fire` are made for the actions in this project, and are about one `Reconciliation`. They don't count what an action does by calling `fire` on another.
+- Those about `add`, `fire` and `withdraw` are made for the actions and withdrawals in this project, and are about one `Reconciliation`. They don't count what an action does by calling `fire` or `withdraw` on another.
 - New code in the package could still lose a record on purpose: by putting another reconciliation's in its place, such as one from a fresh call of `reconcile`, or by giving tally.stet a second way to make one. None does today, and callers can't.
-- They assume the claims of Stet's standard library, such as idmap's.
+- They assume the claims of Stet's standard library, such as idmap's, and those of bitset. `BitSet.count` has none, so that it counts the waiting assets correctly is only tested.
 
 ## What's only tested
-- That the actions that you add are the ones that `fire` goes through, and that an attempt calls its action once, with the asset, and reports its failure under the right tag and name. That's tested against a plain list of attempts, with cancels, and when calls and replies are lost.
+- That the actions and withdrawals that you add are the ones that `fire` and `withdraw` go through. Also that an attempt calls its function once, with the asset and for a withdrawal its status, and reports its failure under the right tag and name. That's tested against a plain list of attempts, with cancels, and when calls and replies are lost.
 - That a deadline, or a cancel from another task, is noticed, and not before it happens, even if no action waits.
 - That `as_cleanup` and `tasks.uncanceled` let an action finish past a deadline.
-- The order of `sweeps_that_read` and `unknown_tags`, and that a sweep is listed once each time it was given. Both are compared with a plain search.
+- The order of `sweeps_that_read` and `unknown_tags`, and that a sweep is listed once each time it was given. Both are compared with a plain search, and after adding sweeps, with reconciling them all at once.
 - The text of the failures.
-- That a million assets get the right answers.
+- That a million assets get the right answers, and that adding small sweeps to them is quick.
 
 ## What's checked at run time
 - That an asset is linked to its room, as its status is worked out. This is the package's only `panic`, and every asset is proved to have that link.

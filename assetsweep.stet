@@ -10,7 +10,7 @@ import runs
 import tasks
 import ./actions { are_distinct, first_repeat, is_first_repeat }
 import ./survey {
-  Survey, has_distinct_tags, is_covered, is_registered, is_repeated, is_right, was_read,
+  Sighting, Survey, has_distinct_tags, is_covered, is_registered, is_repeated, is_right, was_read,
   was_read_in_its_room,
 }
 import ./tally { Kind, Tally }
@@ -21,6 +21,8 @@ pub type Sweep = survey.Sweep
 pub type Status = survey.Status
 pub type Finding = survey.Finding
 pub type DuplicateTag = survey.DuplicateTag
+pub type NoSuchAsset = survey.NoSuchAsset
+pub type TagInUse = survey.TagInUse
 pub type RoomToWalk = walks.RoomToWalk
 pub type Actions = actions.Actions
 pub type Withdrawals = actions.Withdrawals
@@ -54,8 +56,8 @@ pub unique type Reconciliation {
       }
     }
   }
-  claim every pub method except [add_sweeps] { identical(@survey, old @survey) }
-  claim every pub method except [add_sweeps] { @findings == old @findings }
+  claim every pub method except [add_sweeps, retag] { identical(@survey, old @survey) }
+  claim every pub method except [add_sweeps, retag] { @findings == old @findings }
 
   // A method records just the attempts that it makes, even if it does so by calling `fire` or
   // `withdraw`, and makes only those that are due. As no tag is in two rows, nothing is tried twice
@@ -83,6 +85,13 @@ spec fn is_missing(row: Int, findings: [Finding]) -> Bool {
   0 <= row < findings.size and findings[row].status == :missing
 }
 
+// Whether a sweep read this row's tag, or had read an earlier one by the time that it was replaced.
+spec fn Reconciliation.was_seen(self, row: Int) -> Bool {
+  0 <= row < @findings.size
+    and (was_read(@findings[row].asset.tag, @survey.all_sweeps())
+      or @survey.before_retag(row) != :unseen)
+}
+
 // What an attempt counts as, for an asset with this status.
 spec fn kind_for(status: Status) -> Kind {
   if status == :missing { :action } else { :withdrawal }
@@ -108,7 +117,7 @@ spec fn Reconciliation.records_the_attempts(self, earlier: Reconciliation) -> Bo
   }
 }
 
-// An asset whose status was changed by adding sweeps.
+// An asset whose status was changed by adding sweeps, or by a retag.
 pub data Change { asset: Asset, old_status: Status, new_status: Status }
 
 // What `fire` and `withdraw` fail with, once they've tried all that they can.
@@ -143,7 +152,7 @@ pub fn reconcile(register: [Asset], sweeps: [Sweep]) -> Reconciliation fails Dup
 
   claim if succeeds { result.findings.map(finding => finding.asset) == register }
   claim if succeeds {
-    every finding in result.findings { follows_the_table(finding, sweeps) }
+    every finding in result.findings { follows_the_table(finding, :unseen, sweeps) }
   }
 
   // The harm, in terms of the inputs alone: nobody is chased for an asset that a reader saw.
@@ -158,12 +167,14 @@ pub fn reconcile(register: [Asset], sweeps: [Sweep]) -> Reconciliation fails Dup
   Reconciliation { missing: missing_rows(findings), findings, survey: merged, tally: Tally.new() }
 }
 
-// The spec's rules, which leave one status for an asset.
-spec fn follows_the_table(finding: Finding, sweeps: [Sweep]) -> Bool {
+// The spec's rules, which leave one status for an asset. Until its tag is read, one that's been
+// retagged goes by how it was seen before that.
+spec fn follows_the_table(finding: Finding, before_retag: Sighting, sweeps: [Sweep]) -> Bool {
   Finding { asset, status } = finding
   is_swept = is_covered(asset.room, sweeps)
-  is_read = was_read(asset.tag, sweeps)
+  is_read = was_read(asset.tag, sweeps) or before_retag != :unseen
   is_at_home = was_read_in_its_room(asset, sweeps)
+    or (is_swept and not was_read(asset.tag, sweeps) and before_retag == :at_home)
   (status == :missing) == (is_swept and not is_read)
     and (status == :unchecked) == (not is_swept)
     and (status == :found) == is_at_home
@@ -188,8 +199,8 @@ pub fn Reconciliation.add_sweeps(edit self, sweeps: [Sweep]) -> List<Change> use
   claim @survey.register() == (old @survey).register()
   claim @survey.all_sweeps() == (old @survey).all_sweeps() + sweeps
   claim @findings.map(finding => finding.asset) == @survey.register()
-  claim every finding in @findings {
-    follows_the_table(finding, (old @survey).all_sweeps() + sweeps)
+  claim every row, finding in @findings {
+    follows_the_table(finding, (old @survey).before_retag(row), (old @survey).all_sweeps() + sweeps)
   }
 
   claim identical(@tally, old @tally) and Actions.attempt never called
@@ -221,7 +232,7 @@ pub fn Reconciliation.add_sweeps(edit self, sweeps: [Sweep]) -> List<Change> use
     invariant every other, finding in @findings {
       finding.asset == earlier[other].asset
         and if rows[..at].has(other) {
-          is_right(finding.status, finding.asset, @survey.all_sweeps())
+          is_right(finding, @survey.before_retag(other), @survey.all_sweeps())
         } else {
           finding.status == earlier[other].status
         }
@@ -259,7 +270,13 @@ pub fn Reconciliation.add_sweeps(edit self, sweeps: [Sweep]) -> List<Change> use
   prove every row, finding in earlier {
     never_goes_back(finding.status, @findings[row].status)
   } by {
-    only_moves_on(finding, @findings[row].status, (old @survey).all_sweeps(), sweeps)
+    only_moves_on(
+      finding,
+      @findings[row],
+      @survey.before_retag(row),
+      (old @survey).all_sweeps(),
+      sweeps,
+    )
   }
 
   changes
@@ -287,15 +304,38 @@ spec fn never_goes_back(earlier: Status, later: Status) -> Bool {
   match earlier {
     :unchecked => true
     :missing => later != :unchecked
-    :misplaced => later is :misplaced | :found
-    :found => later == :found
+    :misplaced | :found => later is :misplaced | :found
   }
 }
 
-proof fn only_moves_on(finding: Finding, later: Status, sweeps: [Sweep], more: [Sweep]) {
-  require is_right(finding.status, finding.asset, sweeps)
-  require is_right(later, finding.asset, sweeps + more)
-  claim never_goes_back(finding.status, later)
+proof fn only_moves_on(
+  earlier: Finding,
+  later: Finding,
+  before_retag: Sighting,
+  sweeps: [Sweep],
+  more: [Sweep],
+) {
+  require earlier.asset == later.asset
+  require is_right(earlier, before_retag, sweeps) and is_right(later, before_retag, sweeps + more)
+  claim never_goes_back(earlier.status, later.status)
+}
+
+// Gives the asset that has `tag` a new one, and returns its change of status, if there is one.
+// Every read of the new tag counts for it, whenever it was made. Until there is one, an asset that
+// had been read keeps the status that those reads give it. It runs no action, and forgets none.
+pub fn Reconciliation.retag(edit self, tag: Str, new_tag: Str) -> Change?
+    fails NoSuchAsset | TagInUse uses nothing {
+  row = @survey.retag(tag, new_tag)
+  @findings[row].asset.tag = new_tag
+
+  old_status = @findings[row].status
+  new_status = @survey.status_at(row)
+  if new_status == old_status { return none }
+
+  // A retag never makes an asset missing, so one whose status changes isn't missing now.
+  @findings[row].status = new_status
+  @missing.remove(row)
+  Change { asset: @findings[row].asset, old_status, new_status }
 }
 
 // Returns the assets that have this status, in the register's order.
@@ -424,7 +464,7 @@ pub fn Reconciliation.withdraw(edit self, set_up: scope fn(edit Withdrawals))
   claim before Actions.attempt(_, name, row, _, findings) {
     row < findings.size
       and findings[row].status is :found | :misplaced
-      and was_read(findings[row].asset.tag, (old @survey).all_sweeps())
+      and (old self).was_seen(row)
       and (old @tally).has(:action, name, row)
   }
 

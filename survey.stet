@@ -25,6 +25,23 @@ DuplicateTag is Shown {
   fn text(self) -> Text { "the register has more than one asset with the tag {@tag}" }
 }
 
+// A retag was refused, since no asset has this as its present tag.
+pub data NoSuchAsset { tag: Text }
+
+NoSuchAsset is Shown {
+  fn text(self) -> Text { "no asset has the tag {@tag}" }
+}
+
+// A retag was refused, since another asset has this tag.
+pub data TagInUse { tag: Text }
+
+TagInUse is Shown {
+  fn text(self) -> Text { "another asset has the tag {@tag}" }
+}
+
+// Whether an asset was read by no sweep, only by those of other rooms, or by one of its own room.
+pub type Sighting = unseen | elsewhere | at_home
+
 // The flag saves listing a room's sweeps again for each of its assets.
 type Room { name: Text, is_covered: Bool = false }
 
@@ -36,6 +53,10 @@ pub type Survey {
   homes: Groups<Room, Asset> = Groups.new(),
   covers: ManyToMany<Sweep, Room, ()> = ManyToMany.new(),
   reads: ManyToMany<Sweep, Asset, ()> = ManyToMany.new(),
+
+  // For each row that's been retagged, how it had been seen by then. That stands in until its new
+  // tag is read, since an asset that a sweep read must never be reported missing.
+  seen_before_retag: Map<Int, Sighting> = Map(),
 }
   claim @homes.joins(@rooms.by_id, @assets.by_id)
   claim @covers.joins(@sweeps, @rooms.by_id)
@@ -109,24 +130,32 @@ pub spec fn has_distinct_tags(assets: [Asset]) -> Bool {
   }
 }
 
-pub spec fn is_right(status: Status, asset: Asset, sweeps: [Sweep]) -> Bool {
-  match status {
-    :found => was_read_in_its_room(asset, sweeps)
-    :misplaced => is_covered(asset.room, sweeps)
-      and was_read(asset.tag, sweeps)
-      and not was_read_in_its_room(asset, sweeps)
-    :missing => is_covered(asset.room, sweeps) and not was_read(asset.tag, sweeps)
-    :unchecked => not is_covered(asset.room, sweeps)
+// An asset goes by the reads of its tag, or if there are none, by how it was seen before its retag.
+pub spec fn sighting(asset: Asset, before_retag: Sighting, sweeps: [Sweep]) -> Sighting {
+  if not was_read(asset.tag, sweeps) { return before_retag }
+  if was_read_in_its_room(asset, sweeps) { :at_home } else { :elsewhere }
+}
+
+pub spec fn is_right(finding: Finding, before_retag: Sighting, sweeps: [Sweep]) -> Bool {
+  is_swept = is_covered(finding.asset.room, sweeps)
+  seen = sighting(finding.asset, before_retag, sweeps)
+  match finding.status {
+    :found => is_swept and seen == :at_home
+    :misplaced => is_swept and seen == :elsewhere
+    :missing => is_swept and seen == :unseen
+    :unchecked => not is_swept
   }
 }
 
 pub spec fn Survey.register(self) -> [Asset] { @assets.by_id.values }
 pub spec fn Survey.all_sweeps(self) -> [Sweep] { @sweeps.values }
 
+pub fn Survey.before_retag(self, row: Int) -> Sighting { @seen_before_retag.get(row) else :unseen }
+
 // Whether there's a finding for each asset, in the register's order, and each has the right status.
 pub spec fn Survey.agrees_with(self, findings: [Finding]) -> Bool {
   findings.size == @register().size and every row, finding in findings {
-    finding.asset == @register()[row] and is_right(finding.status, finding.asset, @all_sweeps())
+    finding.asset == @register()[row] and is_right(finding, @before_retag(row), @all_sweeps())
   }
 }
 
@@ -218,7 +247,7 @@ pub fn Survey.add_sweeps(edit self, sweeps: [Sweep], findings: [Finding]) -> Bit
   }
 
   claim every row, finding in findings {
-    result.has(row) or is_right(finding.status, finding.asset, @all_sweeps())
+    result.has(row) or is_right(finding, @before_retag(row), @all_sweeps())
   }
 
   var stale = BitSet.new()
@@ -226,7 +255,7 @@ pub fn Survey.add_sweeps(edit self, sweeps: [Sweep], findings: [Finding]) -> Bit
     // The findings are from before this call, but one that isn't marked is still right, so it can
     // be judged against the next sweep.
     invariant every row, finding in findings {
-      stale.has(row) or is_right(finding.status, finding.asset, @all_sweeps())
+      stale.has(row) or is_right(finding, @before_retag(row), @all_sweeps())
     }
 
     @mark_newly_covered(sweep, edit stale)
@@ -237,11 +266,13 @@ pub fn Survey.add_sweeps(edit self, sweeps: [Sweep], findings: [Finding]) -> Bit
   stale
 }
 
-// Whether this sweep's reads change a finding that was right before it.
-spec fn turns_up(finding: Finding, sweep: Sweep) -> Bool {
+// Whether this sweep's reads may change a finding that was right before it.
+spec fn turns_up(finding: Finding, before_retag: Sighting, sweep: Sweep) -> Bool {
+  is_home = sweep.rooms.has(finding.asset.room)
   sweep.tags.has(finding.asset.tag)
     and (finding.status == :missing
-      or (finding.status == :misplaced and sweep.rooms.has(finding.asset.room)))
+      or (finding.status == :misplaced and is_home)
+      or (finding.status == :found and before_retag == :at_home and not is_home))
 }
 
 fn Survey.mark_newly_covered(self, sweep: Sweep, edit rows: BitSet) {
@@ -283,7 +314,9 @@ fn Survey.mark_turned_up(self, sweep: Sweep, findings: [Finding], edit rows: Bit
   proved require findings.size == @register().size
   proved require every row, finding in findings { finding.asset == @register()[row] }
   claim @only_gains(rows, old rows)
-  claim every row, finding in findings { rows.has(row) or not turns_up(finding, sweep) }
+  claim every row, finding in findings {
+    rows.has(row) or not turns_up(finding, @before_retag(row), sweep)
+  }
 
   prove every row, finding in findings {
     id = @assets.by_id.id_at(row)
@@ -294,7 +327,10 @@ fn Survey.mark_turned_up(self, sweep: Sweep, findings: [Finding], edit rows: Bit
   for at, tag in sweep.tags {
     invariant @only_gains(rows, old rows)
     invariant every other, finding in findings {
-      if sweep.tags[..at].has(finding.asset.tag) and turns_up(finding, sweep) { rows.has(other) }
+      if sweep.tags[..at].has(finding.asset.tag)
+          and turns_up(finding, @before_retag(other), sweep) {
+        rows.has(other)
+      }
     }
 
     asset = @assets.find(tag) else continue
@@ -302,7 +338,10 @@ fn Survey.mark_turned_up(self, sweep: Sweep, findings: [Finding], edit rows: Bit
     is_news = match findings[row].status {
       :missing => true
       :misplaced => rooms.has(findings[row].asset.room)
-      :found | :unchecked => false
+
+      // It may be found only by an earlier tag, which stops counting once this one is read.
+      :found => @before_retag(row) == :at_home and not rooms.has(findings[row].asset.room)
+      :unchecked => false
     }
 
     if is_news { rows.add(row) }
@@ -316,9 +355,33 @@ spec fn Survey.only_gains(self, rows: BitSet, earlier: BitSet) -> Bool {
   }
 }
 
+// Gives an asset a new tag, and returns its row.
+pub fn Survey.retag(edit self, tag: Str, new_tag: Str) -> Size fails NoSuchAsset | TagInUse {
+  asset = @assets.find(tag) else fail NoSuchAsset { tag }
+  row = @assets.by_id.position_of(asset)
+  if new_tag == tag { return row }
+
+  seen = @sighting_of(asset)
+  if not @assets.rename(asset, new_tag) { fail TagInUse { tag: new_tag } }
+  @assets.at(asset).tag = new_tag
+  @seen_before_retag[row] = seen
+
+  // Unknown tags have no links, so the new tag's readers have to be searched for.
+  @reads.remove_right(asset)
+  for at, sweep in @sweeps.values {
+    if sweep.tags.has(new_tag) { _ = @reads.add(@sweeps.id_at(at), asset, ()) }
+  }
+
+  row
+}
+
 pub fn Survey.status_at(self, row: Size) -> Status {
   proved require row < @register().size
-  claim is_right(result, @register()[row], @all_sweeps())
+  claim is_right(
+    Finding { asset: @register()[row], status: result },
+    @before_retag(row),
+    @all_sweeps(),
+  )
 
   @status_of(@assets.by_id.id_at(row))
 }
@@ -335,10 +398,22 @@ pub fn Survey.findings(self) -> List<Finding> {
 
 fn Survey.status_of(self, asset: Id<Asset>) -> Status {
   proved require @assets.has(asset)
-  claim is_right(result, @assets.at(asset), @all_sweeps())
+  spec before_retag = @before_retag(@assets.by_id.position_of(asset))
+  claim is_right(Finding { asset: @assets.at(asset), status: result }, before_retag, @all_sweeps())
 
-  room = @home_of(asset)
-  if not @rooms.at(room).is_covered { return :unchecked }
+  if not @rooms.at(@home_of(asset)).is_covered { return :unchecked }
+
+  match @sighting_of(asset) {
+    :unseen => :missing
+    :elsewhere => :misplaced
+    :at_home => :found
+  }
+}
+
+fn Survey.sighting_of(self, asset: Id<Asset>) -> Sighting {
+  proved require @assets.has(asset)
+  spec before_retag = @before_retag(@assets.by_id.position_of(asset))
+  claim result == sighting(@assets.at(asset), before_retag, @all_sweeps())
 
   readers = @reads.lefts_of(asset)
   prove every i, sweep in @sweeps.values {
@@ -346,8 +421,10 @@ fn Survey.status_of(self, asset: Id<Asset>) -> Status {
     @sweeps.at(id) == sweep and readers.has(id) == sweep.tags.has(@assets.at(asset).tag)
   }
 
-  if readers.is_empty() { return :missing }
-  if readers.any(sweep => @covers.has(sweep, room)) { :found } else { :misplaced }
+  if readers.is_empty() { return @before_retag(@assets.by_id.position_of(asset)) }
+
+  room = @home_of(asset)
+  if readers.any(sweep => @covers.has(sweep, room)) { :at_home } else { :elsewhere }
 }
 
 fn Survey.home_of(self, asset: Id<Asset>) -> Id<Room> {

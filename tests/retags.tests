@@ -1,0 +1,218 @@
+// Assets whose labels are replaced, in worked examples.
+
+import assetsweep {
+  ActionFailure, Asset, Change, Finding, NoSuchAsset, Reconciliation, Status, Sweep, TagInUse,
+  Unfinished, reconcile,
+}
+
+shared type Journal { entries: List<Text> = [] }
+
+fn Journal.note(edit self, entry: Str) { @entries.push(entry) }
+
+// Returns what's been tried since it was last asked.
+fn Journal.drain(edit self) -> List<Text> { replace(edit @entries, []) }
+
+shared port Attempts = Journal { note, drain }
+
+with Attempts = Journal {}
+
+// The scope and the pump are missing, the kettle is found, and the rest are unchecked.
+fn audit() -> Reconciliation {
+  register = [
+    Asset { tag: "scope", room: "lab", custodian: "ann" },
+    Asset { tag: "drill", room: "shop" },
+    Asset { tag: "kettle", room: "lab" },
+    Asset { tag: "lathe", room: "shop" },
+    Asset { tag: "fan", room: "store" },
+    Asset { tag: "pump", room: "lab" },
+    Asset { tag: "saw", room: "shop" },
+  ]
+
+  morning = Sweep { name: "morning", rooms: ["lab"], tags: ["kettle", "N1"] }
+  hall = Sweep { name: "hall", rooms: ["corridor"], tags: ["saw", "N2"] }
+  reconcile(register, [morning, hall])
+}
+
+fn describe(change: Change) -> Text {
+  "{change.asset.tag}: {change.old_status.name} to {change.new_status.name}"
+}
+
+fn retag(edit reconciliation: Reconciliation, tag: Str, new_tag: Str) -> Text? {
+  reconciliation.retag(tag, new_tag).map(describe)
+}
+
+// Adds a sweep that covers one room, and is named for it.
+fn walk(edit reconciliation: Reconciliation, room: Text, tags: List<Text>) -> List<Text> {
+  reconciliation.add_sweeps([Sweep { name: room, rooms: [room], tags }]).map(describe)
+}
+
+fn tags(reconciliation: Reconciliation, status: Status) -> List<Text> {
+  reconciliation.assets(status).map(asset => asset.tag)
+}
+
+fn rooms(reconciliation: Reconciliation) -> List<Text> {
+  reconciliation.rooms_to_walk().map(each => {
+    "{each.room}: {each.assets.map(asset => asset.tag).join(" ")}"
+  })
+}
+
+fn readers(reconciliation: Reconciliation, tag: Str) -> List<Text> {
+  reconciliation.sweeps_that_read(tag).map(sweep => sweep.name)
+}
+
+// Returns the tags that tickets were opened for.
+fn fire(edit reconciliation: Reconciliation) -> List<Text> {
+  reconciliation.fire(actions => actions.add("ticket", asset => Attempts.note(asset.tag)))
+  Attempts.drain()
+}
+
+fn withdraw(edit reconciliation: Reconciliation) -> List<Text> {
+  reconciliation.withdraw(withdrawals => {
+    withdrawals.add("ticket", (asset, status) => Attempts.note("{asset.tag} {status.name}"))
+  })
+
+  Attempts.drain()
+}
+
+test "a missing asset is found by a tag that was read before it was given it" {
+  var reconciliation = audit()
+  asset = Asset { tag: "N1", room: "lab", custodian: "ann" }
+  expect reconciliation.retag("scope", "N1")
+    == Change { asset, old_status: :missing, new_status: :found }
+  expect reconciliation.findings[0] == Finding { asset, status: :found }
+  expect readers(reconciliation, "N1") == ["morning"]
+  expect readers(reconciliation, "scope").is_empty()
+  expect reconciliation.unknown_tags() == ["N2"]
+  expect rooms(reconciliation) == ["shop: drill lathe saw", "lab: pump", "store: fan"]
+  expect fire(edit reconciliation) == ["pump"]
+}
+
+test "a ticket that was opened under the old tag is withdrawn under the new one" {
+  var reconciliation = audit()
+  expect fire(edit reconciliation) == ["scope", "pump"]
+  expect retag(edit reconciliation, "pump", "N2") == "N2: missing to misplaced"
+  expect Attempts.drain().is_empty()
+  expect withdraw(edit reconciliation) == ["N2 misplaced"]
+  expect withdraw(edit reconciliation).is_empty()
+}
+
+test "a missing asset stays missing until its new tag is read" {
+  var reconciliation = audit()
+  expect retag(edit reconciliation, "pump", "N3") is none
+  expect tags(reconciliation, :missing) == ["scope", "N3"]
+  expect fire(edit reconciliation) == ["scope", "N3"]
+  expect walk(edit reconciliation, "lab", ["N3"]) == ["N3: missing to found"]
+  expect reconciliation.unknown_tags() == ["N1", "N2"]
+  expect withdraw(edit reconciliation) == ["N3 found"]
+}
+
+test "an unchecked asset stays unchecked, and its new tag's reads count once its room is covered" {
+  var reconciliation = audit()
+  expect retag(edit reconciliation, "drill", "N2") is none
+  expect readers(reconciliation, "N2") == ["hall"]
+  expect reconciliation.unknown_tags() == ["N1"]
+  expect walk(edit reconciliation, "shop", [])
+    == ["N2: unchecked to misplaced", "lathe: unchecked to missing", "saw: unchecked to misplaced"]
+}
+
+test "a refusal changes nothing, and nor does giving an asset its own tag" {
+  var reconciliation = audit()
+  expect reconciliation.retag("N1", "N3") fails NoSuchAsset { tag: "N1" }
+  expect reconciliation.retag("scope", "pump") fails TagInUse { tag: "pump" }
+  expect reconciliation.retag("ghost", "pump") fails NoSuchAsset { tag: "ghost" }
+  expect reconciliation.retag("ghost", "ghost") fails NoSuchAsset { tag: "ghost" }
+  expect reconciliation.retag("scope", "scope") is none
+
+  start = audit()
+  expect reconciliation.findings == start.findings
+  expect reconciliation.unknown_tags() == start.unknown_tags()
+  expect rooms(reconciliation) == rooms(start)
+  for tag in start.findings.map(finding => finding.asset.tag) + start.unknown_tags() {
+    expect readers(reconciliation, tag) == readers(start, tag)
+  }
+
+  expect fire(edit reconciliation) == ["scope", "pump"]
+}
+
+test "only an asset's latest tag is in the register, and tags are compared exactly" {
+  var reconciliation = audit()
+  expect retag(edit reconciliation, "fan", "N3") is none
+  expect retag(edit reconciliation, "N3", "N4") is none
+  expect reconciliation.retag("fan", "N5") fails NoSuchAsset { tag: "fan" }
+  expect reconciliation.retag("lathe", "N4") fails TagInUse { tag: "N4" }
+  expect retag(edit reconciliation, "scope", "n1") is none
+  expect reconciliation.unknown_tags() == ["N1", "N2"]
+  expect rooms(reconciliation) == ["shop: drill lathe saw", "lab: n1 pump", "store: N4"]
+}
+
+test "a refusal says which tag is at fault" {
+  expect "{NoSuchAsset { tag: "ghost" }}" == "no asset has the tag ghost"
+  expect "{TagInUse { tag: "pump" }}" == "another asset has the tag pump"
+}
+
+data Problem {}
+
+test "tickets go with the asset, and not with its tag" {
+  var reconciliation = audit()
+  expect fire(edit reconciliation) == ["scope", "pump"]
+  expect retag(edit reconciliation, "scope", "N3") is none
+  expect retag(edit reconciliation, "fan", "scope") is none
+  expect walk(edit reconciliation, "store", []) == ["scope: unchecked to missing"]
+  expect fire(edit reconciliation) == ["scope"]
+
+  expect reconciliation.fire(actions => {
+    actions.add("notice", asset => if asset.custodian == "ann" { fail Problem {} })
+  }) fails Unfinished { failures: [ActionFailure { tag: "N3", .. }], waiting: 0 }
+}
+
+test "a later read of the old tag is only an unknown tag" {
+  var reconciliation = audit()
+  expect retag(edit reconciliation, "pump", "N3") is none
+  expect walk(edit reconciliation, "lab", ["pump"]).is_empty()
+  expect reconciliation.unknown_tags() == ["N1", "N2", "pump"]
+}
+
+test "an asset that was found isn't missing under a tag that no sweep has read" {
+  var reconciliation = audit()
+  expect retag(edit reconciliation, "kettle", "N3") is none
+  expect retag(edit reconciliation, "N3", "N4") is none
+  expect walk(edit reconciliation, "lab", []).is_empty()
+  expect tags(reconciliation, :found) == ["N4"]
+  expect readers(reconciliation, "N4").is_empty()
+  expect reconciliation.unknown_tags() == ["kettle", "N1", "N2"]
+  expect fire(edit reconciliation) == ["scope", "pump"]
+}
+
+test "an asset that was read while unchecked isn't missing once its room is covered" {
+  var reconciliation = audit()
+  expect retag(edit reconciliation, "saw", "N3") is none
+  expect walk(edit reconciliation, "shop", ["drill", "lathe"])
+    == ["drill: unchecked to found", "lathe: unchecked to found", "N3: unchecked to misplaced"]
+  expect walk(edit reconciliation, "shop", ["N3"]) == ["N3: misplaced to found"]
+}
+
+test "once the new tag is read, before the retag or after, only its reads count" {
+  var reconciliation = audit()
+  if each(true, false) {
+    expect retag(edit reconciliation, "kettle", "N2") == "N2: found to misplaced"
+  } else {
+    expect retag(edit reconciliation, "kettle", "N3") is none
+    expect walk(edit reconciliation, "corridor", ["N3"]) == ["N3: found to misplaced"]
+  }
+}
+
+test "an asset that has turned up can still be withdrawn after another retag" {
+  var reconciliation = audit()
+  expect fire(edit reconciliation) == ["scope", "pump"]
+  expect retag(edit reconciliation, "scope", "N1") == "N1: missing to found"
+  expect retag(edit reconciliation, "N1", "scope") is none
+  expect withdraw(edit reconciliation) == ["scope found"]
+}
+
+test "a tag that's passed on brings its reads, and the asset that had it keeps its status" {
+  var reconciliation = audit()
+  expect retag(edit reconciliation, "kettle", "N3") is none
+  expect retag(edit reconciliation, "pump", "kettle") == "kettle: missing to found"
+  expect tags(reconciliation, :found) == ["N3", "kettle"]
+  expect readers(reconciliation, "kettle") == ["morning"]
+}

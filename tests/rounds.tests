@@ -1,9 +1,10 @@
-// Whole audits, in which sweeps are added between calls of `fire` and `withdraw`. They're compared
-// with a model that keeps plain lists, and works everything out afresh.
+// Whole audits, in which sweeps are added and tags are changed between calls of `fire` and
+// `withdraw`. They're compared with a model that keeps plain lists, and works everything out
+// afresh.
 
 import assetsweep {
-  ActionFailure, Asset, Change, DuplicateAction, Finding, Reconciliation, RoomToWalk, Status, Sweep,
-  Unfinished, reconcile,
+  ActionFailure, Asset, Change, DuplicateAction, Finding, NoSuchAsset, Reconciliation, RoomToWalk,
+  Status, Sweep, TagInUse, Unfinished, reconcile,
 }
 import sim
 import tasks
@@ -17,8 +18,9 @@ shared port Attempts = Journal { note, all }
 
 with Attempts = Journal {}
 
-// With so few names, steps often meet. The register never has the tag `stray` or the room `hall`.
-type Tag = scope | lathe | drill | pump | stray
+// With so few names, steps often meet. The register starts with the first four tags, and never has
+// the room `hall`.
+type Tag = scope | lathe | drill | pump | stray | spare
 type Room = lab | shop | store | hall
 type Home = Room where it != :hall
 type Name = ticket | notice | log
@@ -31,15 +33,16 @@ type Walks = List<Walk> where it.size <= 3
 
 // One that stalls waits until the call's deadline, and then fails.
 type Behavior = works | breaks | stalls
-data Plan { name: Name, behaviors: [Behavior; 4] }
+data Plan { name: Name, behaviors: [Behavior; 6] }
 type Plans = List<Plan> where it.size <= 4
 
 // Unless a call may repeat a name, only the first plan with each is added.
 data Call { plans: Plans, is_late: Bool, may_repeat: Bool }
 
 type Kind = fire | withdraw
-type Step = add(Walks) | call(Kind, Call)
+type Step = add(Walks) | call(Kind, Call) | retag(Tag, Tag)
 type Outcome = succeeded | unfinished(Unfinished) | refused(Text)
+type Retagged = done(Change?) | no_such_asset(Text) | tag_in_use(Text)
 
 data Problem {}
 
@@ -95,18 +98,49 @@ fn make_call(edit reconciliation: Reconciliation, kind: Kind, call: Call) -> Out
   :succeeded
 }
 
+fn retag(edit reconciliation: Reconciliation, tag: Str, new_tag: Str) -> Retagged {
+  :done(reconciliation.retag(tag, new_tag) catch refusal {
+    return match refusal {
+      NoSuchAsset(absent) => :no_such_asset(absent.tag)
+      TagInUse(taken) => :tag_in_use(taken.tag)
+    }
+  })
+}
+
+// A tag that an asset used to have, and how many sweeps there were when it was replaced.
+data OldTag { row: Size, tag: Text, sweep_count: Size }
+
 type Model {
   register: List<Asset>,
   sweeps: List<Sweep>,
-  tried: List<(Kind, Name, Text)> = [],
+  old_tags: List<OldTag> = [],
+
+  // Assets are known by their rows here, since their tags change.
+  tried: List<(Kind, Name, Size)> = [],
   journal: List<Text> = [],
 }
 
+fn Model.row(self, asset: Asset) -> Size {
+  @register.find(asset) else panic("the asset is from the register")
+}
+
+// The readers of the asset's tag, or else of the last of its old tags that had any.
+fn Model.witnesses(self, asset: Asset) -> List<Sweep> {
+  var readers = @sweeps.filter(each => each.tags.has(asset.tag))
+  for earlier in @old_tags.reversed() {
+    if readers.is_empty() and earlier.row == @row(asset) {
+      readers = @sweeps[..earlier.sweep_count].filter(each => each.tags.has(earlier.tag))
+    }
+  }
+
+  readers
+}
+
 fn Model.status(self, asset: Asset) -> Status {
-  of_its_room = @sweeps.filter(each => each.rooms.has(asset.room))
-  if of_its_room.is_empty() { return :unchecked }
-  if of_its_room.any(each => each.tags.has(asset.tag)) { return :found }
-  if @sweeps.any(each => each.tags.has(asset.tag)) { :misplaced } else { :missing }
+  if not @sweeps.any(each => each.rooms.has(asset.room)) { return :unchecked }
+  witnesses = @witnesses(asset)
+  if witnesses.any(each => each.rooms.has(asset.room)) { return :found }
+  if witnesses.is_empty() { :missing } else { :misplaced }
 }
 
 fn Model.findings(self) -> List<Finding> {
@@ -125,6 +159,19 @@ fn Model.add(edit self, sweeps: [Sweep]) -> List<Change> {
     .filter(change => change.old_status != change.new_status)
 }
 
+fn Model.retag(edit self, tag: Str, new_tag: Str) -> Retagged {
+  row = @register.find_where(asset => asset.tag == tag) else return :no_such_asset(tag)
+  if new_tag == tag { return :done(none) }
+  if @register.any(asset => asset.tag == new_tag) { return :tag_in_use(new_tag) }
+
+  old_status = @status(@register[row])
+  @old_tags.push(OldTag { row, tag, sweep_count: @sweeps.size })
+  @register[row].tag = new_tag
+  new_status = @status(@register[row])
+  if new_status == old_status { return :done(none) }
+  :done(Change { asset: @register[row], old_status, new_status })
+}
+
 fn Model.rooms_to_walk(self) -> List<RoomToWalk> {
   var rooms = List<RoomToWalk>()
   for count in reverse 1..@register.size + 1 {
@@ -140,11 +187,11 @@ fn Model.rooms_to_walk(self) -> List<RoomToWalk> {
 }
 
 fn Model.is_due(self, kind: Kind, name: Name, asset: Asset) -> Bool {
-  was_fired = @tried.has((:fire, name, asset.tag))
+  was_fired = @tried.has((:fire, name, @row(asset)))
   match kind {
     :fire => @status(asset) == :missing and not was_fired
     :withdraw =>
-      @status(asset) != :missing and was_fired and not @tried.has((:withdraw, name, asset.tag))
+      @status(asset) != :missing and was_fired and not @tried.has((:withdraw, name, @row(asset)))
   }
 }
 
@@ -158,7 +205,7 @@ fn Model.call(edit self, kind: Kind, call: Call) -> Outcome {
   for asset in copy @register {
     for plan in plans {
       if is_canceled or not @is_due(kind, plan.name, asset) { continue }
-      @tried.push((kind, plan.name, asset.tag))
+      @tried.push((kind, plan.name, @row(asset)))
       @journal.push("{kind.name} {plan.name.name} {asset.tag} {@status(asset).name}")
       if plan.behavior(asset) != :works {
         failures.push(ActionFailure { tag: asset.tag, action: plan.name.name, reason: "Problem" })
@@ -178,7 +225,14 @@ fn expect_same_answers(reconciliation: Reconciliation, model: Model) {
   expect reconciliation.rooms_to_walk() == model.rooms_to_walk()
 
   at_once = reconcile(model.register, model.sweeps)
-  expect reconciliation.findings == at_once.findings
+  for row, finding in reconciliation.findings {
+    // Reconciling afresh knows nothing of a read under an old tag.
+    is_known_only_by_an_old_tag = model.old_tags.any(each => each.row == row)
+      and at_once.findings[row].status == :missing
+      and not model.witnesses(finding.asset).is_empty()
+    expect (finding == at_once.findings[row]) != is_known_only_by_an_old_tag
+  }
+
   expect reconciliation.unknown_tags() == at_once.unknown_tags()
   for tag in Tag.all {
     expect reconciliation.sweeps_that_read(tag.name).map(sweep => copy sweep)
@@ -198,6 +252,8 @@ fn play(homes: [Home; 4], first: [Walk], steps: [Step]) {
       }
       :call(kind, call) =>
         expect make_call(edit reconciliation, kind, call) == model.call(kind, call)
+      :retag(tag, new_tag) => expect retag(edit reconciliation, tag.name, new_tag.name)
+        == model.retag(tag.name, new_tag.name)
     }
 
     expect Attempts.all() == model.journal
@@ -224,6 +280,24 @@ test "rounds of firing, walking and withdrawing agree with the model" (
   for round in rounds {
     steps.push(:call(:fire, Call { plans: round.firing, is_late: false, may_repeat: false }))
     steps.push(:add(round.walks))
+    for call in round.withdrawals { steps.push(:call(:withdraw, call)) }
+  }
+
+  play(homes, [Walk { rooms: [:lab, :shop], tags: [] }], steps)
+}
+
+// A retag can come between any two parts of a round.
+data Relabeling { round: Round, retags: [(Tag, Tag); 3] }
+
+test "rounds with retags agree with the model" (homes: [Home; 4], relabelings: List<Relabeling>) {
+  var steps = List<Step>()
+  for each in relabelings {
+    Relabeling { round, retags } = each
+    steps.push(:retag(retags[0].0, retags[0].1))
+    steps.push(:call(:fire, Call { plans: round.firing, is_late: false, may_repeat: false }))
+    steps.push(:retag(retags[1].0, retags[1].1))
+    steps.push(:add(round.walks))
+    steps.push(:retag(retags[2].0, retags[2].1))
     for call in round.withdrawals { steps.push(:call(:withdraw, call)) }
   }
 

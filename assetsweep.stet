@@ -59,11 +59,18 @@ pub unique type Reconciliation {
   claim every pub method except [add_sweeps, retag] { identical(@survey, old @survey) }
   claim every pub method except [add_sweeps, retag] { @findings == old @findings }
 
+  // The harm: nobody is chased for an asset that a reader saw, whatever is done to its tag.
+  claim every pub method {
+    every row, finding in @findings {
+      if (old self).was_seen(row) { @was_seen(row) and finding.status != :missing }
+    }
+  }
+
   // A method records just the attempts that it makes, even if it does so by calling `fire` or
   // `withdraw`, and makes only those that are due. As no tag is in two rows, nothing is tried twice
   // for one.
   claim every pub method { @records_the_attempts(old self) }
-  claim every pub method except [add_sweeps] {
+  claim every pub method except [add_sweeps, retag] {
     before Actions.attempt(_, name, row, _, findings) {
       findings == old @findings
         and row < findings.size
@@ -73,7 +80,7 @@ pub unique type Reconciliation {
   }
 
   // Nothing is started without a fresh look for a cancel, or once one has been seen.
-  claim every pub method except [add_sweeps] {
+  claim every pub method except [add_sweeps, retag] {
     before Actions.attempt(_, _, _, _, _) {
       last should_stop returned false
         and should_stop never returned true
@@ -145,6 +152,9 @@ pub fn reconcile(register: [Asset], sweeps: [Sweep]) -> Reconciliation fails Dup
   claim succeeds == has_distinct_tags(register)
   claim if fails DuplicateTag { tag } { is_repeated(tag, register) }
   claim if succeeds { result.tally.is_blank() }
+  claim if succeeds {
+    every row: Int { result.survey.before_retag(row) == :unseen }
+  }
 
   claim if succeeds {
     result.survey.register() == register and result.survey.all_sweeps() == sweeps
@@ -195,9 +205,10 @@ fn missing_rows(findings: [Finding]) -> BitSet {
 // Adds follow-up sweeps, as if `reconcile` had been given them after the others. Returns each asset
 // whose status now differs, in the register's order. It runs no action, and forgets none.
 pub fn Reconciliation.add_sweeps(edit self, sweeps: [Sweep]) -> List<Change> uses nothing {
-  // Every answer is claimed in terms of these two, so it can't matter how the sweeps were split.
+  // Every answer is claimed in terms of these three, so it can't matter how the sweeps were split.
   claim @survey.register() == (old @survey).register()
   claim @survey.all_sweeps() == (old @survey).all_sweeps() + sweeps
+  claim every row: Int { @survey.before_retag(row) == (old @survey).before_retag(row) }
   claim @findings.map(finding => finding.asset) == @survey.register()
   claim every row, finding in @findings {
     follows_the_table(finding, (old @survey).before_retag(row), (old @survey).all_sweeps() + sweeps)
@@ -325,6 +336,53 @@ proof fn only_moves_on(
 // had been read keeps the status that those reads give it. It runs no action, and forgets none.
 pub fn Reconciliation.retag(edit self, tag: Str, new_tag: Str) -> Change?
     fails NoSuchAsset | TagInUse uses nothing {
+  // It's refused just for these two reasons, in this order, and names the tag at fault.
+  spec register = (old @survey).register()
+  claim (fails NoSuchAsset { .. }) == not is_registered(tag, register)
+  claim (fails TagInUse { .. })
+    == (is_registered(tag, register) and new_tag != tag and is_registered(new_tag, register))
+  claim if fails NoSuchAsset { tag: named } { named == tag }
+  claim if fails TagInUse { tag: named } { named == new_tag }
+  claim if fails or new_tag == tag { identical(self, old self) }
+
+  claim identical(@tally, old @tally) and Actions.attempt never called
+  claim @survey.all_sweeps() == (old @survey).all_sweeps()
+  claim @findings.size == (old @findings).size
+
+  // No other asset is touched.
+  claim every row, finding in old @findings {
+    if finding.asset.tag != tag {
+      @findings[row] == finding and @survey.before_retag(row) == (old @survey).before_retag(row)
+    }
+  }
+
+  // This one changes only its tag and its status, and is reported just if the status differs.
+  claim if succeeds {
+    every row, finding in old @findings {
+      if finding.asset.tag == tag {
+        Finding { asset, status } = @findings[row]
+        asset == Asset { ..finding.asset, tag: new_tag }
+          and (result is none) == (status == finding.status)
+          and if result is some(change) {
+            change == Change { asset, old_status: finding.status, new_status: status }
+          }
+      }
+    }
+  }
+
+  // Its status goes by the new tag if that's been read, and otherwise stays as it was.
+  claim if succeeds {
+    every row, finding in old @findings {
+      if finding.asset.tag == tag {
+        if was_read(new_tag, @survey.all_sweeps()) {
+          follows_the_table(@findings[row], :unseen, @survey.all_sweeps())
+        } else {
+          @findings[row].status == finding.status and @was_seen(row) == (old self).was_seen(row)
+        }
+      }
+    }
+  }
+
   row = @survey.retag(tag, new_tag)
   @findings[row].asset.tag = new_tag
 

@@ -166,6 +166,10 @@ pub fn Survey.new(register: [Asset], sweeps: [Sweep]) -> Survey fails DuplicateT
     result.register() == register and result.all_sweeps() == sweeps
   }
 
+  claim if succeeds {
+    every row: Int { result.before_retag(row) == :unseen }
+  }
+
   var survey = Survey {}
   for at, asset in register {
     invariant survey.register() == register[..at] and survey.all_sweeps().is_empty()
@@ -242,6 +246,7 @@ fn Survey.add_sweep(edit self, sweep: Sweep) {
 pub fn Survey.add_sweeps(edit self, sweeps: [Sweep], findings: [Finding]) -> BitSet {
   proved require @agrees_with(findings)
   claim @register() == (old self).register() and @all_sweeps() == (old self).all_sweeps() + sweeps
+  claim every row: Int { @before_retag(row) == (old self).before_retag(row) }
   claim every row: Int {
     if result.has(row) { 0 <= row < findings.size }
   }
@@ -357,6 +362,34 @@ spec fn Survey.only_gains(self, rows: BitSet, earlier: BitSet) -> Bool {
 
 // Gives an asset a new tag, and returns its row.
 pub fn Survey.retag(edit self, tag: Str, new_tag: Str) -> Size fails NoSuchAsset | TagInUse {
+  spec register = (old self).register()
+  claim (fails NoSuchAsset { .. }) == not is_registered(tag, register)
+  claim (fails TagInUse { .. })
+    == (is_registered(tag, register) and new_tag != tag and is_registered(new_tag, register))
+  claim if fails NoSuchAsset { tag: named } { named == tag }
+  claim if fails TagInUse { tag: named } { named == new_tag }
+  claim if fails or new_tag == tag { identical(self, old self) }
+
+  claim @all_sweeps() == (old self).all_sweeps()
+  claim if succeeds {
+    result < register.size
+      and register[result].tag == tag
+      and @register() == register.with_item_at(result, Asset { ..register[result], tag: new_tag })
+  }
+
+  claim if succeeds and new_tag != tag {
+    every row: Int {
+      @before_retag(row)
+        == if row == result {
+          sighting(register[row], (old self).before_retag(row), @all_sweeps())
+        } else {
+          (old self).before_retag(row)
+        }
+    }
+  }
+
+  proof finds_just_the_registered(self)
+
   asset = @assets.find(tag) else fail NoSuchAsset { tag }
   row = @assets.by_id.position_of(asset)
   if new_tag == tag { return row }
@@ -369,6 +402,19 @@ pub fn Survey.retag(edit self, tag: Str, new_tag: Str) -> Size fails NoSuchAsset
   // Unknown tags have no links, so the new tag's readers have to be searched for.
   @reads.remove_right(asset)
   for at, sweep in @sweeps.values {
+    invariant every reader: Id<Sweep> {
+      every other: Id<Asset> {
+        @reads.has(reader, other)
+          == if other == asset {
+            @sweeps.has(reader)
+              and @sweeps.position_of(reader) < at
+              and @sweeps.at(reader).tags.has(new_tag)
+          } else {
+            (old @reads).has(reader, other)
+          }
+      }
+    }
+
     if sweep.tags.has(new_tag) { _ = @reads.add(@sweeps.id_at(at), asset, ()) }
   }
 

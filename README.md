@@ -146,7 +146,7 @@ These hold for `withdraw` and its withdrawals as they do for `fire`:
 - Adding an action keeps those before it. A call tries only its own actions, in the register's order and then in the order they were added, and passes over none that's due.
 - A call looks for a cancel before each action, and starts none once it has seen one. Unless the call is refused, nothing else leaves an asset waiting.
 - A call is refused exactly when two of its actions have one name. The refusal gives the first name to be added a second time, and nothing is tried or used up.
-- Any other call fails exactly when one of its attempts failed, or an asset is left waiting for one of its actions. `Unfinished` then has just that call's failures, in order, and `waiting` is the count of a set that has just the waiting assets. So when a call succeeds, none of its actions is still due for any asset.
+- Any other call fails exactly when one of its attempts failed, or an asset is left waiting for one of its actions. `Unfinished` then has just that call's failures, in order, and `waiting` is exactly the number of waiting assets. So when a call succeeds, none of its actions is still due for any asset.
 
 ## What the compiler enforces
 - A `Reconciliation` can't be copied, and nor can its record of what was fired and withdrawn.
@@ -158,7 +158,7 @@ These hold for `withdraw` and its withdrawals as they do for `fire`:
 - They don't cover what your actions do. If one panics or never returns, the rest aren't run and no failure is reported.
 - Those about `add`, `fire` and `withdraw` are made for the actions and withdrawals in this project, and are about one `Reconciliation`. They don't count what an action does by calling `fire` or `withdraw` on another.
 - New code in the package could still lose a record on purpose: by putting another reconciliation's in its place, such as one from a fresh call of `reconcile`, or by giving tally.stet a second way to make one. None does today, and callers can't.
-- They assume the claims of Stet's standard library, such as idmap's, and those of bitset. `BitSet.count` has none, so that it counts the waiting assets correctly is only tested.
+- They assume the claims of Stet's standard library, such as idmap's, and those of bitset.
 
 ## What's only tested
 - That the actions and withdrawals that you add are the ones that `fire` and `withdraw` go through. Also that an attempt calls its function once, with the asset and for a withdrawal its status, and reports its failure under the right tag and name. That's tested against a plain list of attempts, with cancels, and when calls and replies are lost.

@@ -469,7 +469,7 @@ pub fn Reconciliation.fire(edit self, set_up: scope fn(edit Actions))
   claim succeeds
     == (are_distinct(given_names()) and @is_done(:action) and failures_so_far().is_empty())
   claim if fails Unfinished { failures, waiting } {
-    failures == failures_so_far() and @has_waiting(:action, waiting)
+    failures == failures_so_far() and waiting == @number_waiting(:action)
   }
 
   // The harm: no ticket is opened for an asset that isn't missing.
@@ -514,7 +514,7 @@ pub fn Reconciliation.withdraw(edit self, set_up: scope fn(edit Withdrawals))
   claim succeeds
     == (are_distinct(given_names()) and @is_done(:withdrawal) and failures_so_far().is_empty())
   claim if fails Unfinished { failures, waiting } {
-    failures == failures_so_far() and @has_waiting(:withdrawal, waiting)
+    failures == failures_so_far() and waiting == @number_waiting(:withdrawal)
   }
 
   // The harm: nobody is told to stop looking for an asset that no reader saw, or that they were
@@ -553,13 +553,9 @@ spec fn Reconciliation.is_done(self, kind: Kind) -> Bool {
   }
 }
 
-// Whether this many assets still have one of this call's names due.
-spec fn Reconciliation.has_waiting(self, kind: Kind, count: Int) -> Bool {
-  any rows: BitSet {
-    rows.count() == count and every row: Int {
-      rows.has(row) == any name in given_names() { @is_due(kind, name, row) }
-    }
-  }
+// How many assets still have one of this call's names due.
+spec fn Reconciliation.number_waiting(self, kind: Kind) -> Int {
+  range_list(0, @findings.size).count(row => any name in given_names() { @is_due(kind, name, row) })
 }
 
 // Whether this is one of this call's names, and each that was due before it has been tried.
@@ -593,11 +589,48 @@ fn Reconciliation.run(edit self, kind: Kind, stored: Actions) fails Unfinished |
     waiting.has(row) == any name in names { @is_due(kind, name, row) }
   }
 
-  prove @has_waiting(kind, waiting.count())
+  prove number_below(waiting, @findings.size) == @number_waiting(kind) by {
+    count_same(
+      range_list(0, @findings.size),
+      row => waiting.has(row),
+      row => any name in given_names() { @is_due(kind, name, row) },
+    )
+  }
+
   prove waiting.is_empty() == @is_done(kind)
   if not waiting.is_empty() or not failures.is_empty() {
-    fail Unfinished { failures, waiting: waiting.count() }
+    fail Unfinished { failures, waiting: count_below(waiting, @findings.size) }
   }
+}
+
+// `BitSet.count` has no claim, so no proof can say what it returns. This visits only the rows in
+// the set, so that a call that leaves few waiting doesn't have to look at each asset.
+fn count_below(rows: BitSet, end: Size) -> Size {
+  claim result == number_below(rows, end)
+
+  var count = 0, next = 0
+  while rows.first_from(next) is some(row) and row < end {
+    invariant 0 <= count <= next <= end and count == number_below(rows, next)
+
+    proof skips_a_gap(rows, next, row)
+    count += 1
+    next = row + 1
+  }
+
+  proof skips_a_gap(rows, next, end)
+  count
+}
+
+spec fn number_below(rows: BitSet, end: Int) -> Int {
+  range_list(0, end).count(row => rows.has(row))
+}
+
+proof fn skips_a_gap(rows: BitSet, start: Int, end: Int) {
+  require 0 <= start <= end <= Size.largest(), every row in start..end { not rows.has(row) }
+  claim number_below(rows, end) == number_below(rows, start)
+  decreases end - start
+
+  if start < end { skips_a_gap(rows, start, end - 1) }
 }
 
 // Makes attempts until none is left or the task is canceled, and returns their failures.

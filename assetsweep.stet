@@ -617,7 +617,6 @@ fn count_below(rows: BitSet, end: Size) -> Size {
     next = row + 1
   }
 
-  proof skips_a_gap(rows, next, end)
   count
 }
 

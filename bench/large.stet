@@ -1,6 +1,7 @@
 // Reconciles a million assets, with sweeps of the shapes that a slow design would choke on.
 
-import assetsweep { Asset, Status, Sweep }
+import assetsweep { Asset, Status, Sweep, Unfinished }
+import tasks
 
 const asset_count = 1_000_000
 const room_count = 20_000
@@ -64,6 +65,15 @@ fn main() {
   }
 
   if not reconciliation.unknown_tags().is_empty() { fail WrongAnswer { about: "unknown tags" } }
+
+  var waiting = 0
+  tasks.limit_waits(0s, () => {
+    reconciliation.fire(actions => actions.add("ticket", _ => {}))
+  }) catch Unfinished(unfinished) {
+    waiting = unfinished.waiting
+  }
+
+  if waiting != asset_count / 4 { fail WrongAnswer { about: "the number waiting" } }
 
   with Tickets = Counter {} {
     reconciliation.fire(actions => actions.add("ticket", _ => Tickets.add()))

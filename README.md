@@ -1,5 +1,5 @@
 # assetsweep
-A Stet package that reconciles an asset register with the tags read by overlapping audit sweeps, and fires your actions, such as opening a ticket, for the assets that are missing. It takes follow-up sweeps too, and withdraws those actions for the assets that turn up.
+A Stet package that reconciles an asset register with the tags read by overlapping audit sweeps, and fires your actions, such as opening a ticket, for the assets that are missing. It takes follow-up sweeps and new tags too, and withdraws those actions for the assets that turn up.
 
 ## Using it
 Add it to your program with `stet add DIR local/assetsweep`. To fire or withdraw actions, also put `may use tasks` on an indented line below its entry in your package.stet.
@@ -43,11 +43,12 @@ That prints `scope: found`, `drill: missing` and `please look for drill`. demo/m
 | `reconcile(register, sweeps)` | Merges the sweeps. It fails with `DuplicateTag` if two assets have one tag. |
 | `.findings` | Each asset with its status, in the register's order. |
 | `.assets(status)` | The assets that have one status. |
-| `.sweeps_that_read(tag)` | The sweeps that read a registered asset, whose rooms are where to look for it. |
+| `.sweeps_that_read(tag)` | The sweeps that read a registered asset's present tag, whose rooms are where to look for it. |
 | `.unknown_tags()` | The tags that were read but aren't in the register. |
 | `.fire(actions => …)` | Tries the actions that you add, in order, for each missing asset that hasn't had them. |
 | `.rooms_to_walk()` | Each room that has missing or unchecked assets, with those assets. The room with the most comes first, and ties go to the one that the register names first. |
 | `.add_sweeps(sweeps)` | Adds follow-up sweeps. It returns each asset whose status changed, with its `old_status` and `new_status`, in the register's order. |
+| `.retag(tag, new_tag)` | Gives an asset a new tag. It returns the asset's change of status, or none. It fails with `NoSuchAsset` or `TagInUse`. |
 | `.withdraw(withdrawals => …)` | Tries the withdrawals that you add, in order, for each asset that had their actions and is no longer missing. |
 
 Tags and rooms are compared exactly, so give them the same case and spacing in the register and the sweeps.
@@ -120,25 +121,64 @@ close the ticket for scope, which is found
 open a ticket for drill
 ```
 
-After `add_sweeps`, every answer is the one that reconciling all the sweeps at once would give. It runs no action, can't fail, and forgets nothing that was tried, so the pump gets no second ticket. `fire` then serves the assets that are missing now.
+After `add_sweeps`, every answer is the one that reconciling all the sweeps at once would give, apart from the one case under Replacing a label. It runs no action, can't fail, and forgets nothing that was tried, so the pump gets no second ticket. `fire` then serves the assets that are missing now.
 
 Add a withdrawal under the name of the action that it undoes. It's *due* for an asset that's no longer missing, if that action was tried for it and the withdrawal hasn't been. An action that failed or was cut off counts as tried, so expect to be asked to close a ticket that was never opened. A name that was never fired isn't an error, and nothing is due for it.
 
 A withdrawal is given the asset's present status, `:found` or `:misplaced`. It's tried only once, even if a misplaced asset is found later. All that's said under Firing holds for withdrawals too, with the same failures. There, `waiting` counts the assets with one of that call's withdrawals still due.
 
+### Replacing a label
+When an asset gets a new label, call `retag` with its present tag and the new one. Here the scope's label is torn, and the auditor has stuck on N1 and scanned that.
+
+```stet
+import local/assetsweep { Asset, Sweep }
+
+fn main() {
+  register = [Asset { tag: "scope", room: "lab" }]
+  morning = Sweep { name: "morning", rooms: ["lab"], tags: ["N1"] }
+  var reconciliation = assetsweep.reconcile(register, [morning])
+  reconciliation.fire(actions => {
+    actions.add("ticket", asset => Console.print("open a ticket for {asset.tag}"))
+  })
+
+  if reconciliation.retag("scope", "N1") is some(change) {
+    Console.print("{change.asset.tag}: {change.old_status.name} to {change.new_status.name}")
+  }
+
+  reconciliation.withdraw(withdrawals => {
+    withdrawals.add("ticket", (asset, _) => Console.print("close the ticket for {asset.tag}"))
+  })
+}
+```
+
+```text
+open a ticket for scope
+N1: missing to found
+close the ticket for N1
+```
+
+The asset keeps its place, its room, its custodian and all that was tried for it. From then on, actions and withdrawals are given the new tag, so if you file tickets by tag, refile them as you retag. Every read of the new tag counts, from before the retag or after. The old tag leaves the register, so it's an unknown tag if any sweep read it. A retag runs no action or withdrawal.
+
+It fails with `NoSuchAsset` if no asset has the present tag, or else with `TagInUse` if another has the new one. Each has the `tag` at fault, and changes nothing. Giving an asset the tag that it has succeeds, and changes nothing either.
+
+**An asset that was read never becomes missing.** If no sweep has read its new tag yet, its status goes by the reads that it had before the retag, though it has no readers. Once the new tag is read, only that counts, so a found asset can become misplaced. This also means that a mistaken retag can't be undone: giving the asset its old tag back won't make it missing again.
+
 ### Limits
 "At most once" is for one `Reconciliation`, which lives in memory and can't be copied. Calling `reconcile` again, as after a restart, makes a new one that fires afresh.
 
-A million assets and 20,000 sweeps take about 2 s and 650 MB in an optimized build (bench/large.stet). Adding 1,000 sweeps of 25 tags to a million assets, one by one, takes about 0.1 s in all (bench/follow_ups.stet). `rooms_to_walk` reads every asset each time. A development build, which `stet run` makes, checks a whole idmap each time that it grows. So its time is quadratic: under a second for 10,000 assets, and 10 to 20 s for 80,000.
+A million assets and 20,000 sweeps take about 2 s and 650 MB in an optimized build (bench/large.stet). Adding 1,000 sweeps of 25 tags to a million assets, one by one, takes about 0.1 s in all (bench/follow_ups.stet). `rooms_to_walk` reads every asset each time, and `retag` looks through every sweep's tags, which takes about 1 ms for a million reads (bench/retags.stet). A development build, which `stet run` makes, checks a whole idmap each time that it grows. So its time is quadratic: under a second for 10,000 assets, and 10 to 20 s for 80,000.
 
 ## What's proved
 - A register is refused exactly when it has a tag twice, and the refusal names such a tag. Otherwise each asset is reported once, in the register's order, with the status in the table above. So an asset that any sweep read is never missing.
 - `assets(status)` has just the assets with that status, in the register's order.
-- `sweeps_that_read` has just the sweeps that read a registered asset, whatever its status. `unknown_tags` has just the tags that some sweep read and the register lacks, once each.
+- `sweeps_that_read` has just the sweeps that read a registered asset's present tag, whatever its status. `unknown_tags` has just the tags that some sweep read and the register lacks, once each.
 - `rooms_to_walk` has just the rooms with missing or unchecked assets, once each, with those assets in the register's order. They're ordered by how many they have, and then by their first row in the register.
 - However the sweeps are split among calls, those answers are about all of them. Firing and withdrawing change none of the answers.
 - `add_sweeps` returns just the assets whose status differs, once each, in the register's order, with the old and new status. It tries nothing and forgets nothing. An asset that's found or misplaced never becomes missing or unchecked.
-- An action is tried only for assets that are missing at that moment, and never twice for one, whatever calls are made and sweeps are added.
+- No two assets ever have one tag. A retag is refused exactly when no asset has the present tag, or else another has the new one, and the refusal says which and names that tag. One that's refused, or gives an asset its own tag, changes nothing at all.
+- Any other retag changes that asset's tag, and not its place, room or custodian, nor any other asset or its status. If the new tag has been read, the status is the table's for that tag. Otherwise it stays as it was, and goes by the earlier reads until the new tag is read. It returns a change exactly when the status differs. It tries nothing and forgets nothing.
+- Once an asset has been read, under the tag that it had then, no call makes it missing.
+- An action is tried only for assets that are missing at that moment, and never twice for one, whatever calls are made, sweeps are added and tags are changed.
 - A withdrawal is tried only for a found or misplaced asset that its action was tried for, and never twice for one.
 - Each is used up for just the assets that it was tried for, so a cancel costs none that hadn't started. That, and never trying one twice, also goes for any public method on `edit self` that's added later. They're tried only inside `fire` and `withdraw`.
 
@@ -150,7 +190,7 @@ These hold for `withdraw` and its withdrawals as they do for `fire`:
 
 ## What the compiler enforces
 - A `Reconciliation` can't be copied, and nor can its record of what was fired and withdrawn.
-- `add_sweeps` can't fail, wait or use a port.
+- `add_sweeps` can't fail. Neither it nor `retag` can wait or use a port.
 - Only `reconcile` starts a fresh record. So a function in assetsweep.stet that resets a `Reconciliation`, or builds a second from its fields with an empty record, doesn't compile. test/no_copy.sh and test/no_reset.sh try these.
 
 ## Where the proofs stop
@@ -164,7 +204,7 @@ These hold for `withdraw` and its withdrawals as they do for `fire`:
 - That the actions and withdrawals that you add are the ones that `fire` and `withdraw` go through. Also that an attempt calls its function once, with the asset and for a withdrawal its status, and reports its failure under the right tag and name. That's tested against a plain list of attempts, with cancels, and when calls and replies are lost.
 - That a deadline, or a cancel from another task, is noticed, and not before it happens, even if no action waits.
 - That `as_cleanup` and `tasks.uncanceled` let an action finish past a deadline.
-- The order of `sweeps_that_read` and `unknown_tags`, and that a sweep is listed once each time it was given. Both are compared with a plain search, and after adding sweeps, with reconciling them all at once.
+- The order of `sweeps_that_read` and `unknown_tags`, and that a sweep is listed once each time it was given. Both are compared with a plain search, and after adding sweeps or retagging, with reconciling them all at once.
 - The text of the failures.
 - That a million assets get the right answers, and that adding small sweeps to them is quick.
 

@@ -163,24 +163,30 @@ It fails with `NoSuchAsset` if no asset has the present tag, or else with `TagIn
 
 **An asset that was read never becomes missing.** If no sweep has read its new tag yet, its status goes by the reads that it had before the retag, though it has no readers. Once the new tag is read, only that counts, so a found asset can become misplaced. This also means that a mistaken retag can't be undone: giving the asset its old tag back won't make it missing again.
 
+That protects only the reads that were added before the retag. So add any sweep that may have read the old label first, or the asset can be reported missing.
+
 ### Limits
 "At most once" is for one `Reconciliation`, which lives in memory and can't be copied. Calling `reconcile` again, as after a restart, makes a new one that fires afresh.
 
 A million assets and 20,000 sweeps take about 2 s and 650 MB in an optimized build (bench/large.stet). Adding 1,000 sweeps of 25 tags to a million assets, one by one, takes about 0.1 s in all (bench/follow_ups.stet). `rooms_to_walk` reads every asset each time, and `retag` looks through every sweep's tags, which takes about 1 ms for a million reads (bench/retags.stet). A development build, which `stet run` makes, checks a whole idmap each time that it grows. So its time is quadratic: under a second for 10,000 assets, and 10 to 20 s for 80,000.
 
 ## What's proved
-- A register is refused exactly when it has a tag twice, and the refusal names such a tag. Otherwise each asset is reported once, in the register's order, with the status in the table above. So an asset that any sweep read is never missing.
+These are about one `Reconciliation`. A new one, as after a restart, knows nothing of what was fired, or of which tags an asset used to have. For actions and withdrawals, what's proved is which are tried, and when. That trying one calls your function is only tested.
+
+- A register is refused exactly when it has a tag twice, and the refusal names such a tag. Otherwise each asset is reported once, in the register's order, with the status in the table under Using it.
 - `assets(status)` has just the assets with that status, in the register's order.
 - `sweeps_that_read` has just the sweeps that read a registered asset's present tag, whatever its status. `unknown_tags` has just the tags that some sweep read and the register lacks, once each.
 - `rooms_to_walk` has just the rooms with missing or unchecked assets, once each, with those assets in the register's order. They're ordered by how many they have, and then by their first row in the register.
-- However the sweeps are split among calls, those answers are about all of them. Firing and withdrawing change none of the answers.
-- `add_sweeps` returns just the assets whose status differs, once each, in the register's order, with the old and new status. It tries nothing and forgets nothing. An asset that's found or misplaced never becomes missing or unchecked.
+- Adding sweeps later gives the same answers as giving them all to `reconcile`, except for the status of a retagged asset, which is covered below. Firing and withdrawing change none of the answers.
+- `add_sweeps` returns just the assets whose status differs, once each, in the register's order, with the old and new status. It never makes a found or misplaced asset missing or unchecked.
 - No two assets ever have one tag. A retag is refused exactly when no asset has the present tag, or else another has the new one, and the refusal says which and names that tag. One that's refused, or gives an asset its own tag, changes nothing at all.
-- Any other retag changes that asset's tag, and not its place, room or custodian, nor any other asset or its status. If the new tag has been read, the status is the table's for that tag. Otherwise it stays as it was, and goes by the earlier reads until the new tag is read. It returns a change exactly when the status differs. It tries nothing and forgets nothing.
-- Once an asset has been read, under the tag that it had then, no call makes it missing.
+- Any other retag gives the asset its new tag, and keeps its place, room and custodian. It changes no other asset or its status, and returns a change exactly when this one's status differs.
+- A retagged asset's status goes by its new tag, once any sweep has read that. Until then, it goes by the reads that it had before the retag.
+- An asset that a sweep read is never missing, provided that it still had that tag when the sweep was added. A sweep that read only its old tag, and is added after the retag, doesn't count for it.
+- Adding sweeps and retagging run no action or withdrawal, and forget none that was tried.
 - An action is tried only for assets that are missing at that moment, and never twice for one, whatever calls are made, sweeps are added and tags are changed.
 - A withdrawal is tried only for a found or misplaced asset that its action was tried for, and never twice for one.
-- Each is used up for just the assets that it was tried for, so a cancel costs none that hadn't started. That, and never trying one twice, also goes for any public method on `edit self` that's added later. They're tried only inside `fire` and `withdraw`.
+- An action or withdrawal counts as tried only for the assets that it started for, so a cancel loses none that hadn't started. They're tried only inside `fire` and `withdraw`.
 
 These hold for `withdraw` and its withdrawals as they do for `fire`:
 - Adding an action keeps those before it. A call tries only its own actions, in the register's order and then in the order they were added, and passes over none that's due.
@@ -194,10 +200,10 @@ These hold for `withdraw` and its withdrawals as they do for `fire`:
 - Only `reconcile` starts a fresh record. So a function in assetsweep.stet that resets a `Reconciliation`, or builds a second from its fields with an empty record, doesn't compile. test/no_copy.sh and test/no_reset.sh try these.
 
 ## Where the proofs stop
-- They count *attempts*, which are calls of `Actions.attempt`, since a claim can't name the calls of a stored function. That an attempt runs your function is only tested. So is noticing a cancel, which is the one line of `should_stop`.
+- They count *attempts*, which are calls of `Actions.attempt`, since a claim can't name the calls of a stored function. Noticing a cancel, which is the one line of `should_stop`, is only tested.
 - They don't cover what your actions do. If one panics or never returns, the rest aren't run and no failure is reported.
-- Those about `add`, `fire` and `withdraw` are made for the actions and withdrawals in this project, and are about one `Reconciliation`. They don't count what an action does by calling `fire` or `withdraw` on another.
-- New code in the package could still lose a record on purpose: by putting another reconciliation's in its place, such as one from a fresh call of `reconcile`, or by giving tally.stet a second way to make one. None does today, and callers can't.
+- Those about `add`, `fire` and `withdraw` are made for the actions and withdrawals in this project. They don't count what an action does by calling `fire` or `withdraw` on another `Reconciliation`.
+- Any public method on `edit self` that's added later has to record just what it tries, and try nothing twice. But new code in the package could still lose a record on purpose: by putting another reconciliation's in its place, such as one from a fresh call of `reconcile`, or by giving tally.stet a second way to make one. None does today, and callers can't.
 - They assume the claims of Stet's standard library, such as idmap's, and those of bitset.
 
 ## What's only tested

@@ -29,7 +29,13 @@ fn main() {
 }
 ```
 
-That prints `scope: found`, `drill: missing` and `please look for drill`. demo/main.stet is a longer example, with every status and an action that fails.
+```text
+scope: found
+drill: missing
+please look for drill
+```
+
+demo/main.stet is a longer example, with every status and an action that fails.
 
 | Did a sweep cover its room? | Which sweeps read its tag? | Status |
 |-|-|-|

@@ -52,7 +52,10 @@ pub type Survey {
   sweeps: IdMap<Sweep> = IdMap.new(),
   homes: Groups<Room, Asset> = Groups.new(),
   covers: ManyToMany<Sweep, Room, ()> = ManyToMany.new(),
-  reads: ManyToMany<Sweep, Asset, ()> = ManyToMany.new(),
+
+  // For each tag that's been read, the positions of the sweeps that read it. Unknown tags are here
+  // too, since a retag may give one to an asset.
+  readers: Map<Text, List<Size>> = Map(),
 
   // For each row that's been retagged, how it had been seen by then. That stands in until its new
   // tag is read, since an asset that a sweep read must never be reported missing.
@@ -60,7 +63,6 @@ pub type Survey {
 }
   claim @homes.joins(@rooms.by_id, @assets.by_id)
   claim @covers.joins(@sweeps, @rooms.by_id)
-  claim @reads.joins(@sweeps, @assets.by_id)
 
   // An asset is found by its tag, and a room by its name.
   claim every id: Id<Asset> {
@@ -91,11 +93,9 @@ pub type Survey {
       }
     }
   }
-  claim every sweep: Id<Sweep> {
-    every asset: Id<Asset> {
-      if @sweeps.has(sweep) and @assets.has(asset) {
-        @reads.has(sweep, asset) == @sweeps.at(sweep).tags.has(@assets.at(asset).tag)
-      }
+  claim every tag: Text {
+    every at: Size {
+      @readers_of(tag).has(at) == (at < @sweeps.values.size and @sweeps.values[at].tags.has(tag))
     }
   }
   claim every room: Id<Room> {
@@ -150,6 +150,8 @@ pub spec fn is_right(finding: Finding, before_retag: Sighting, sweeps: [Sweep]) 
 pub spec fn Survey.register(self) -> [Asset] { @assets.by_id.values }
 pub spec fn Survey.all_sweeps(self) -> [Sweep] { @sweeps.values }
 
+fn Survey.readers_of(self, tag: Str) -> [Size] { @readers.get(tag) else [] }
+
 pub fn Survey.before_retag(self, row: Int) -> Sighting { @seen_before_retag.get(row) else :unseen }
 
 // Whether there's a finding for each asset, in the register's order, and each has the right status.
@@ -188,7 +190,7 @@ pub fn Survey.new(register: [Asset], sweeps: [Sweep]) -> Survey fails DuplicateT
 }
 
 fn Survey.add_asset(edit self, asset: Asset) fails DuplicateTag {
-  // The sweeps that were already there wouldn't be linked to it.
+  // The sweeps that were already there wouldn't be linked to its room.
   proved require @sweeps.values.is_empty()
   claim fails == any other in (old self).register() { other.tag == asset.tag }
   claim if succeeds { @register() == (old self).register() + [asset] }
@@ -201,6 +203,7 @@ fn Survey.add_asset(edit self, asset: Asset) fails DuplicateTag {
 fn Survey.add_sweep(edit self, sweep: Sweep) {
   claim @all_sweeps() == (old self).all_sweeps() + [sweep]
 
+  position = @sweeps.size()
   id = @sweeps.add(sweep)
   for at, name in sweep.rooms {
     invariant every key: Text { @rooms.find(key) == (old @rooms).find(key) }
@@ -228,16 +231,16 @@ fn Survey.add_sweep(edit self, sweep: Sweep) {
   }
 
   for at, tag in sweep.tags {
-    invariant every other: Id<Sweep> {
-      every asset: Id<Asset> {
-        @reads.has(other, asset)
-          == ((old @reads).has(other, asset)
-            or (other == id and @assets.has(asset) and sweep.tags[..at].has(@assets.at(asset).tag)))
+    invariant every other: Text {
+      every reader: Size {
+        @readers_of(other).has(reader)
+          == ((old self).readers_of(other).has(reader)
+            or (reader == position and sweep.tags[..at].has(other)))
       }
     }
 
-    asset = @assets.find(tag) else continue
-    _ = @reads.add(id, asset, ())
+    edit readers = @readers.get_or_insert(tag, [])
+    if readers.last() != position { readers.push(position) }
   }
 }
 
@@ -398,26 +401,6 @@ pub fn Survey.retag(edit self, tag: Str, new_tag: Str) -> Size fails NoSuchAsset
   if not @assets.rename(asset, new_tag) { fail TagInUse { tag: new_tag } }
   @assets.at(asset).tag = new_tag
   @seen_before_retag[row] = seen
-
-  // Unknown tags have no links, so the new tag's readers have to be searched for.
-  @reads.remove_right(asset)
-  for at, sweep in @sweeps.values {
-    invariant every reader: Id<Sweep> {
-      every other: Id<Asset> {
-        @reads.has(reader, other)
-          == if other == asset {
-            @sweeps.has(reader)
-              and @sweeps.position_of(reader) < at
-              and @sweeps.at(reader).tags.has(new_tag)
-          } else {
-            (old @reads).has(reader, other)
-          }
-      }
-    }
-
-    if sweep.tags.has(new_tag) { _ = @reads.add(@sweeps.id_at(at), asset, ()) }
-  }
-
   row
 }
 
@@ -461,16 +444,11 @@ fn Survey.sighting_of(self, asset: Id<Asset>) -> Sighting {
   spec before_retag = @before_retag(@assets.by_id.position_of(asset))
   claim result == sighting(@assets.at(asset), before_retag, @all_sweeps())
 
-  readers = @reads.lefts_of(asset)
-  prove every i, sweep in @sweeps.values {
-    id = @sweeps.id_at(i)
-    @sweeps.at(id) == sweep and readers.has(id) == sweep.tags.has(@assets.at(asset).tag)
-  }
-
+  readers = @readers_of(@assets.at(asset).tag)
   if readers.is_empty() { return @before_retag(@assets.by_id.position_of(asset)) }
 
   room = @home_of(asset)
-  if readers.any(sweep => @covers.has(sweep, room)) { :at_home } else { :elsewhere }
+  if readers.any(at => @covers.has(@sweeps.id_at(at), room)) { :at_home } else { :elsewhere }
 }
 
 fn Survey.home_of(self, asset: Id<Asset>) -> Id<Room> {
@@ -486,17 +464,13 @@ pub fn Survey.sweeps_that_read(self, tag: Str) -> List<read Sweep> {
   proof finds_just_the_registered(self)
 
   var readers = List<read Sweep>()
-  asset = @assets.find(tag) else return readers
-  ids = @reads.lefts_of(asset)
-  prove every i, sweep in @sweeps.values {
-    id = @sweeps.id_at(i)
-    @sweeps.at(id) == sweep and ids.has(id) == sweep.tags.has(tag)
-  }
+  if @assets.find(tag) is none { return readers }
 
-  for at, id in ids {
-    invariant readers.size == at and every i in 0..at { readers[i] == @sweeps.at(ids[i]) }
+  positions = @readers_of(tag)
+  for at, position in positions {
+    invariant readers.size == at and every i in 0..at { readers[i] == @sweeps.values[positions[i]] }
 
-    readers.push(@sweeps.at(id))
+    readers.push(@sweeps.values[position])
   }
 
   readers

@@ -41,9 +41,18 @@ fn retag(edit reconciliation: Reconciliation, tag: Str, new_tag: Str) -> Text? {
   reconciliation.retag(tag, new_tag).map(describe)
 }
 
+fn add(
+  edit reconciliation: Reconciliation,
+  name: Text,
+  room: Text,
+  tags: List<Text>,
+) -> List<Text> {
+  reconciliation.add_sweeps([Sweep { name, rooms: [room], tags }]).map(describe)
+}
+
 // Adds a sweep that covers one room, and is named for it.
 fn walk(edit reconciliation: Reconciliation, room: Text, tags: List<Text>) -> List<Text> {
-  reconciliation.add_sweeps([Sweep { name: room, rooms: [room], tags }]).map(describe)
+  add(edit reconciliation, room, room, tags)
 }
 
 fn tags(reconciliation: Reconciliation, status: Status) -> List<Text> {
@@ -215,4 +224,44 @@ test "a tag that's passed on brings its reads, and the asset that had it keeps i
   expect retag(edit reconciliation, "pump", "kettle") == "kettle: missing to found"
   expect tags(reconciliation, :found) == ["N3", "kettle"]
   expect readers(reconciliation, "kettle") == ["morning"]
+}
+
+test "a sweep that read the old label counts, whether it's added before the retag or after" {
+  var reconciliation = audit()
+  is_late = each(true, false)
+  if is_late { expect retag(edit reconciliation, "drill", "N3") is none }
+  expect add(edit reconciliation, "late", "shop", ["drill"]) == [
+    "{if is_late { "N3" } else { "drill" }}: unchecked to found",
+    "lathe: unchecked to missing",
+    "saw: unchecked to misplaced",
+  ]
+  if not is_late { expect retag(edit reconciliation, "drill", "N3") is none }
+
+  expect tags(reconciliation, :found) == ["N3", "kettle"]
+  expect tags(reconciliation, :misplaced) == ["saw"]
+  expect tags(reconciliation, :unchecked) == ["fan"]
+  expect readers(reconciliation, "N3") == ["late"]
+  expect reconciliation.unknown_tags() == ["N1", "N2"]
+  expect fire(edit reconciliation) == ["scope", "lathe", "pump"]
+}
+
+test "an asset's readers are those of all its tags, once each and in order" {
+  var reconciliation = audit()
+  expect retag(edit reconciliation, "kettle", "N3") is none
+  expect readers(reconciliation, "N3") == ["morning"]
+  expect readers(reconciliation, "kettle").is_empty()
+  expect reconciliation.unknown_tags() == ["N1", "N2"]
+  expect add(edit reconciliation, "door", "corridor", ["N3"]).is_empty()
+  expect tags(reconciliation, :found) == ["N3"]
+  expect add(edit reconciliation, "evening", "lab", ["kettle", "N3"]).is_empty()
+  expect readers(reconciliation, "N3") == ["morning", "door", "evening"]
+}
+
+test "an asset that was read under an earlier tag still says where to look for it" {
+  var reconciliation = audit()
+  expect retag(edit reconciliation, "saw", "N4") is none
+  expect walk(edit reconciliation, "shop", [])
+    == ["drill: unchecked to missing", "lathe: unchecked to missing", "N4: unchecked to misplaced"]
+  expect readers(reconciliation, "N4") == ["hall"]
+  expect reconciliation.unknown_tags() == ["N1", "N2"]
 }

@@ -1,0 +1,70 @@
+// Audits with retags, compared with audits that never had any. These need no model of a retag, so
+// they can't share its mistakes.
+
+import assetsweep { Asset, Reconciliation, Sweep, reconcile }
+
+type Room = lab | shop | hall
+type Row = Int where 0 <= it < 3
+type Edition = Int where 0 <= it < 3
+data Label { row: Row, edition: Edition }
+type Rooms = List<Room> where it.size <= 2
+type Labels = List<Label> where it.size <= 3
+data Walk { rooms: Rooms, labels: Labels }
+
+fn tag_of(row: Int, edition: Int) -> Text { "{row}.{edition}" }
+
+// Each asset has the label of this edition.
+fn register_of(homes: [Room; 3], editions: [Int; 3]) -> List<Asset> {
+  List.filled_by(3, row => Asset { tag: tag_of(row, editions[row]), room: homes[row].name })
+}
+
+fn Walk.sweep(self, number: Int, tag: fn(Label) -> Text) -> Sweep {
+  Sweep { name: "walk {number}", rooms: @rooms.map(room => "{room.name}"), tags: @labels.map(tag) }
+}
+
+fn as_printed(label: Label) -> Text { tag_of(label.row, label.edition) }
+
+fn readers(reconciliation: Reconciliation, tag: Str) -> List<Text> {
+  reconciliation.sweeps_that_read(tag).map(sweep => sweep.name)
+}
+
+fn expect_same_answers(actual: Reconciliation, expected: Reconciliation) {
+  expect actual.findings == expected.findings
+  expect actual.unknown_tags() == expected.unknown_tags()
+  expect actual.rooms_to_walk() == expected.rooms_to_walk()
+  for row in 0..3 {
+    for edition in 0..3 {
+      expect readers(actual, tag_of(row, edition)) == readers(expected, tag_of(row, edition))
+    }
+  }
+}
+
+// An asset that's relabeled gets its next edition, so no tag is used twice.
+type Step = add(Walk) | relabel(Row)
+
+test "in any order of calls, a read of an earlier tag is as good as one of the present tag" (
+  homes: [Room; 3],
+  steps: List<Step>,
+) {
+  var editions = [0; 3], walks = List<Walk>()
+  var reconciliation = reconcile(register_of(homes, editions), [])
+  for step in steps {
+    match step {
+      :add(walk) => {
+        _ = reconciliation.add_sweeps([walk.sweep(walks.size, as_printed)])
+        walks.push(walk)
+      }
+      :relabel(row) => {
+        _ = reconciliation.retag(tag_of(row, editions[row]), tag_of(row, editions[row] + 1))
+        editions[row] += 1
+      }
+    }
+
+    // The same walks, had each asset worn its present label all along.
+    sweeps = List.filled_by(walks.size, i => walks[i].sweep(i, label => {
+      tag_of(label.row, max(label.edition, editions[label.row]))
+    }))
+
+    expect_same_answers(reconciliation, reconcile(register_of(homes, editions), sweeps))
+  }
+}

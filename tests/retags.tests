@@ -69,6 +69,27 @@ fn readers(reconciliation: Reconciliation, tag: Str) -> List<Text> {
   reconciliation.sweeps_that_read(tag).map(sweep => sweep.name)
 }
 
+// Returns what was tried.
+fn fire_each(edit reconciliation: Reconciliation, names: List<Text>) -> List<Text> {
+  reconciliation.fire(actions => {
+    for name in names {
+      actions.add(name, asset => Attempts.note("{name} {asset.tag}"))
+    }
+  })
+
+  Attempts.drain()
+}
+
+fn withdraw_each(edit reconciliation: Reconciliation, names: List<Text>) -> List<Text> {
+  reconciliation.withdraw(withdrawals => {
+    for name in names {
+      withdrawals.add(name, (asset, status) => Attempts.note("{name} {asset.tag} {status.name}"))
+    }
+  })
+
+  Attempts.drain()
+}
+
 // Returns the tags that tickets were opened for.
 fn fire(edit reconciliation: Reconciliation) -> List<Text> {
   reconciliation.fire(actions => actions.add("ticket", asset => Attempts.note(asset.tag)))
@@ -264,4 +285,54 @@ test "an asset that was read under an earlier tag still says where to look for i
     == ["drill: unchecked to missing", "lathe: unchecked to missing", "N4: unchecked to misplaced"]
   expect readers(reconciliation, "N4") == ["hall"]
   expect reconciliation.unknown_tags() == ["N1", "N2"]
+}
+
+test "correcting a mistaken retag leaves the lost asset missing, and its ticket open" {
+  var reconciliation = audit()
+  expect fire(edit reconciliation) == ["scope", "pump"]
+  expect retag(edit reconciliation, "scope", "N1") == "N1: missing to found"
+  expect retag(edit reconciliation, "N1", "scope") == "scope: found to missing"
+  expect reconciliation.unknown_tags() == ["N1", "N2"]
+  expect retag(edit reconciliation, "pump", "N1") == "N1: missing to found"
+  expect withdraw(edit reconciliation) == ["N1 found"]
+  expect fire(edit reconciliation).is_empty()
+  expect tags(reconciliation, :missing) == ["scope"]
+}
+
+test "an undo forgets nothing that was fired or withdrawn" {
+  var reconciliation = audit()
+  expect fire(edit reconciliation) == ["scope", "pump"]
+  expect retag(edit reconciliation, "scope", "N1") == "N1: missing to found"
+  expect withdraw(edit reconciliation) == ["N1 found"]
+  expect retag(edit reconciliation, "N1", "scope") == "scope: found to missing"
+  expect Attempts.drain().is_empty()
+  expect rooms(reconciliation) == ["shop: drill lathe saw", "lab: scope pump", "store: fan"]
+  expect fire_each(edit reconciliation, ["ticket", "notice"]) == ["notice scope", "notice pump"]
+  expect withdraw_each(edit reconciliation, ["notice"]).is_empty()
+  expect add(edit reconciliation, "evening", "lab", ["scope"]) == ["scope: missing to found"]
+  expect withdraw_each(edit reconciliation, ["ticket", "notice"]) == ["notice scope found"]
+}
+
+test "an earlier tag is in use, and an undone one is free" {
+  var reconciliation = audit()
+  expect retag(edit reconciliation, "kettle", "N3") is none
+  expect reconciliation.retag("scope", "kettle") fails TagInUse { tag: "kettle" }
+  expect reconciliation.retag("kettle", "N4") fails NoSuchAsset { tag: "kettle" }
+  expect retag(edit reconciliation, "N3", "kettle") is none
+  expect retag(edit reconciliation, "scope", "N3") is none
+  expect tags(reconciliation, :missing) == ["N3", "pump"]
+}
+
+test "an undo drops every tag since, and keeps those before" {
+  var reconciliation = audit()
+  expect retag(edit reconciliation, "pump", "N2") == "N2: missing to misplaced"
+  expect retag(edit reconciliation, "N2", "N1") == "N1: misplaced to found"
+  expect retag(edit reconciliation, "N1", "N5") is none
+  expect readers(reconciliation, "N5") == ["morning", "hall"]
+  expect reconciliation.unknown_tags().is_empty()
+  expect retag(edit reconciliation, "N5", "N2") == "N2: found to misplaced"
+  expect readers(reconciliation, "N2") == ["hall"]
+  expect reconciliation.unknown_tags() == ["N1"]
+  expect reconciliation.retag("scope", "pump") fails TagInUse { tag: "pump" }
+  expect retag(edit reconciliation, "scope", "N5") is none
 }

@@ -68,3 +68,43 @@ test "in any order of calls, a read of an earlier tag is as good as one of the p
     expect_same_answers(reconciliation, reconcile(register_of(homes, editions), sweeps))
   }
 }
+
+// A mistake gives one asset the label of an asset that isn't in the register.
+type Mistake = add(Walk) | mislabel
+
+test "once mistaken retags are undone, it's as if they'd never been made" (
+  homes: [Room; 3],
+  is_relabeled_first: Bool,
+  mistakes: List<Mistake>,
+) {
+  register = register_of(homes, [0; 3]).filter(asset => asset.tag != tag_of(2, 0))
+  var mistaken = reconcile(register, []), careful = reconcile(register, [])
+  right_tag = tag_of(0, Int(is_relabeled_first))
+  _ = mistaken.retag(tag_of(0, 0), right_tag)
+  _ = careful.retag(tag_of(0, 0), right_tag)
+
+  var tag = copy right_tag, count = 0
+  for number, mistake in mistakes {
+    match mistake {
+      :add(walk) => {
+        _ = mistaken.add_sweeps([walk.sweep(number, as_printed)])
+        _ = careful.add_sweeps([walk.sweep(number, as_printed)])
+      }
+      :mislabel => {
+        _ = mistaken.retag(tag, tag_of(2, count))
+        tag = tag_of(2, count)
+        count += 1
+      }
+    }
+  }
+
+  _ = mistaken.retag(tag, right_tag)
+  expect_same_answers(mistaken, careful)
+
+  // The undone tags are free, and bring their reads to the asset that really has them.
+  for edition in 0..count {
+    tag = careful.findings[1].asset.tag
+    expect mistaken.retag(tag, tag_of(2, edition)) == careful.retag(tag, tag_of(2, edition))
+    expect_same_answers(mistaken, careful)
+  }
+}

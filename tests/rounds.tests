@@ -107,8 +107,8 @@ fn retag(edit reconciliation: Reconciliation, tag: Str, new_tag: Str) -> Retagge
   })
 }
 
-// A tag that an asset used to have, and how many sweeps there were when it was replaced.
-data OldTag { row: Size, tag: Text, sweep_count: Size }
+// A retag that hasn't been undone, and the tag that it replaced.
+data OldTag { row: Size, tag: Text }
 
 type Model {
   register: List<Asset>,
@@ -124,16 +124,17 @@ fn Model.row(self, asset: Asset) -> Size {
   @register.find(asset) else panic("the asset is from the register")
 }
 
-// The readers of the asset's tag, or else of the last of its old tags that had any.
-fn Model.witnesses(self, asset: Asset) -> List<Sweep> {
-  var readers = @sweeps.filter(each => each.tags.has(asset.tag))
-  for earlier in @old_tags.reversed() {
-    if readers.is_empty() and earlier.row == @row(asset) {
-      readers = @sweeps[..earlier.sweep_count].filter(each => each.tags.has(earlier.tag))
-    }
+// The asset that has this as its present tag or an earlier one.
+fn Model.owner(self, tag: Str) -> Asset? {
+  if @old_tags.first_where(each => each.tag == tag) is some(earlier) {
+    return @register[earlier.row]
   }
 
-  readers
+  @register.first_where(asset => asset.tag == tag)
+}
+
+fn Model.witnesses(self, asset: Asset) -> List<Sweep> {
+  @sweeps.filter(sweep => sweep.tags.any(tag => @owner(tag) == asset))
 }
 
 fn Model.status(self, asset: Asset) -> Status {
@@ -162,10 +163,15 @@ fn Model.add(edit self, sweeps: [Sweep]) -> List<Change> {
 fn Model.retag(edit self, tag: Str, new_tag: Str) -> Retagged {
   row = @register.find_where(asset => asset.tag == tag) else return :no_such_asset(tag)
   if new_tag == tag { return :done(none) }
-  if @register.any(asset => asset.tag == new_tag) { return :tag_in_use(new_tag) }
+  if @owner(new_tag) is some(other) and other.tag != tag { return :tag_in_use(new_tag) }
 
   old_status = @status(@register[row])
-  @old_tags.push(OldTag { row, tag, sweep_count: @sweeps.size })
+  @old_tags.push(OldTag { row, tag })
+  if @old_tags.find(OldTag { row, tag: new_tag }) is some(first_undone) {
+    @old_tags =
+      @old_tags[..first_undone] + @old_tags[first_undone..].filter(each => each.row != row)
+  }
+
   @register[row].tag = new_tag
   new_status = @status(@register[row])
   if new_status == old_status { return :done(none) }
@@ -224,19 +230,21 @@ fn expect_same_answers(reconciliation: Reconciliation, model: Model) {
   expect reconciliation.findings == model.findings()
   expect reconciliation.rooms_to_walk() == model.rooms_to_walk()
 
-  at_once = reconcile(model.register, model.sweeps)
-  for row, finding in reconciliation.findings {
-    // Reconciling afresh knows nothing of a read under an old tag.
-    is_known_only_by_an_old_tag = model.old_tags.any(each => each.row == row)
-      and at_once.findings[row].status == :missing
-      and not model.witnesses(finding.asset).is_empty()
-    expect (finding == at_once.findings[row]) != is_known_only_by_an_old_tag
-  }
+  // Reconciling afresh knows no earlier tags, so it's given the present ones in their place.
+  at_once = reconcile(model.register, model.sweeps.map(sweep => Sweep {
+    ..sweep,
+    tags: sweep.tags.map(tag => model.owner(tag)?.tag else tag),
+  }))
 
+  expect reconciliation.findings == at_once.findings
   expect reconciliation.unknown_tags() == at_once.unknown_tags()
   for tag in Tag.all {
-    expect reconciliation.sweeps_that_read(tag.name).map(sweep => copy sweep)
-      == at_once.sweeps_that_read(tag.name).map(sweep => copy sweep)
+    readers = reconciliation.sweeps_that_read(tag.name).map(sweep => copy sweep)
+    expect readers == model.register
+      .filter(asset => asset.tag == tag.name)
+      .flat_map(asset => model.witnesses(asset))
+    expect readers.map(sweep => sweep.name)
+      == at_once.sweeps_that_read(tag.name).map(sweep => sweep.name)
   }
 }
 

@@ -7,6 +7,7 @@ const batch_count = 5
 const batch_size = 40
 const subject_count = batch_count * batch_size
 const bystander_count = 100_000
+const past_sweep_count = 5_000
 
 // The large audits are hundreds of times the small ones, so this leaves room for slower memory.
 const max_slowdown = 10
@@ -84,6 +85,40 @@ fn check_retags(status: Status) {
   }
 }
 
+// A sweep of `room` reads ten assets, which have gone this far along the route.
+data Walk { status: Status, retag_count: Size, was_read_in_the_lab: Bool, room: Text }
+
+// Returns its time, once this many sweeps of the corridor have read the same tags.
+fn Walk.time(self, past_sweeps: Size) -> Duration {
+  var reconciliation = audit(@status, 10, 0)
+  for step in 1..=@retag_count {
+    for n in 0..10 {
+      _ = reconciliation.retag("{route[step - 1]} {n}", "{route[step]} {n}")
+    }
+  }
+
+  tags = labels("first", 10) + labels(route[@retag_count], 10)
+  _ = reconciliation.add_sweeps(List.filled(past_sweeps, sweep_of("corridor", tags)))
+  if @was_read_in_the_lab { _ = reconciliation.add_sweeps([sweep_of("lab", tags)]) }
+
+  sweeps = [sweep_of(@room, tags)]
+  time_calls(_ => _ = reconciliation.add_sweeps(sweeps))
+}
+
+fn check_sweeps(status: Status) {
+  for retag_count in 0..route.size {
+    for was_read_in_the_lab in [false, true] {
+      for room in ["lab", "corridor"] {
+        walk = Walk { status, retag_count, was_read_in_the_lab, room }
+        compare("{walk}", walk.time(0), walk.time(past_sweep_count))
+      }
+    }
+  }
+}
+
 fn main() {
-  for status in Status.all { check_retags(status) }
+  for status in Status.all {
+    check_retags(status)
+    check_sweeps(status)
+  }
 }

@@ -9,9 +9,10 @@ import bitset { BitSet }
 import runs
 import tasks
 import ./actions { are_distinct, first_repeat, is_first_repeat }
+import ./labels { after_retag }
 import ./survey {
-  Sighting, Survey, has_distinct_tags, is_covered, is_registered, is_repeated, is_right, was_read,
-  was_read_in_its_room,
+  Survey, has_distinct_tags, is_covered, is_registered, is_repeated, is_right, was_read, was_seen,
+  was_seen_in,
 }
 import ./tally { Kind, Tally }
 import ./walks
@@ -48,6 +49,20 @@ pub unique type Reconciliation {
 }
   claim @survey.agrees_with(@findings)
   claim has_distinct_tags(@survey.register())
+  claim every row, finding in @findings { @survey.tags_of(row).last() == finding.asset.tag }
+
+  // No tag, present or earlier, belongs to two assets, so one read never clears two.
+  claim every j in 0..@findings.size {
+    every i in 0..j {
+      every tag in @survey.tags_of(i) { not @survey.tags_of(j).has(tag) }
+    }
+  }
+
+  // An asset is missing exactly when its room was covered and none of its tags was read.
+  claim every row, finding in @findings {
+    (finding.status == :missing)
+      == (is_covered(finding.asset.room, @survey.all_sweeps()) and not @was_seen(row))
+  }
   claim every row: Int { @missing.has(row) == is_missing(row, @findings) }
   claim every name: Text {
     every row: Int {
@@ -60,7 +75,8 @@ pub unique type Reconciliation {
   claim every pub method except [add_sweeps, retag] { @findings == old @findings }
 
   // The harm: nobody is chased for an asset that a reader saw, whatever is done to its tag.
-  claim every pub method {
+  // `retag` claims the same, unless it's undoing that asset's retags.
+  claim every pub method except [retag] {
     every row, finding in @findings {
       if (old self).was_seen(row) { @was_seen(row) and finding.status != :missing }
     }
@@ -92,11 +108,9 @@ spec fn is_missing(row: Int, findings: [Finding]) -> Bool {
   0 <= row < findings.size and findings[row].status == :missing
 }
 
-// Whether a sweep read this row's tag, or had read an earlier one by the time that it was replaced.
+// Whether a sweep read this row's present tag or an earlier one.
 spec fn Reconciliation.was_seen(self, row: Int) -> Bool {
-  0 <= row < @findings.size
-    and (was_read(@findings[row].asset.tag, @survey.all_sweeps())
-      or @survey.before_retag(row) != :unseen)
+  any tag in @survey.tags_of(row) { was_read(tag, @survey.all_sweeps()) }
 }
 
 // What an attempt counts as, for an asset with this status.
@@ -153,7 +167,7 @@ pub fn reconcile(register: [Asset], sweeps: [Sweep]) -> Reconciliation fails Dup
   claim if fails DuplicateTag { tag } { is_repeated(tag, register) }
   claim if succeeds { result.tally.is_blank() }
   claim if succeeds {
-    every row: Int { result.survey.before_retag(row) == :unseen }
+    every row, asset in register { result.survey.tags_of(row) == [asset.tag] }
   }
 
   claim if succeeds {
@@ -162,7 +176,7 @@ pub fn reconcile(register: [Asset], sweeps: [Sweep]) -> Reconciliation fails Dup
 
   claim if succeeds { result.findings.map(finding => finding.asset) == register }
   claim if succeeds {
-    every finding in result.findings { follows_the_table(finding, :unseen, sweeps) }
+    every finding in result.findings { follows_the_table(finding, [finding.asset.tag], sweeps) }
   }
 
   // The harm, in terms of the inputs alone: nobody is chased for an asset that a reader saw.
@@ -177,14 +191,12 @@ pub fn reconcile(register: [Asset], sweeps: [Sweep]) -> Reconciliation fails Dup
   Reconciliation { missing: missing_rows(findings), findings, survey: merged, tally: Tally.new() }
 }
 
-// The spec's rules, which leave one status for an asset. Until its tag is read, one that's been
-// retagged goes by how it was seen before that.
-spec fn follows_the_table(finding: Finding, before_retag: Sighting, sweeps: [Sweep]) -> Bool {
+// The spec's rules, which leave one status for an asset that has these tags.
+spec fn follows_the_table(finding: Finding, tags: [Text], sweeps: [Sweep]) -> Bool {
   Finding { asset, status } = finding
   is_swept = is_covered(asset.room, sweeps)
-  is_read = was_read(asset.tag, sweeps) or before_retag != :unseen
-  is_at_home = was_read_in_its_room(asset, sweeps)
-    or (is_swept and not was_read(asset.tag, sweeps) and before_retag == :at_home)
+  is_read = was_seen(tags, sweeps)
+  is_at_home = was_seen_in(asset.room, tags, sweeps)
   (status == :missing) == (is_swept and not is_read)
     and (status == :unchecked) == (not is_swept)
     and (status == :found) == is_at_home
@@ -208,10 +220,10 @@ pub fn Reconciliation.add_sweeps(edit self, sweeps: [Sweep]) -> List<Change> use
   // Every answer is claimed in terms of these three, so it can't matter how the sweeps were split.
   claim @survey.register() == (old @survey).register()
   claim @survey.all_sweeps() == (old @survey).all_sweeps() + sweeps
-  claim every row: Int { @survey.before_retag(row) == (old @survey).before_retag(row) }
+  claim every row: Int { @survey.tags_of(row) == (old @survey).tags_of(row) }
   claim @findings.map(finding => finding.asset) == @survey.register()
   claim every row, finding in @findings {
-    follows_the_table(finding, (old @survey).before_retag(row), (old @survey).all_sweeps() + sweeps)
+    follows_the_table(finding, (old @survey).tags_of(row), (old @survey).all_sweeps() + sweeps)
   }
 
   claim identical(@tally, old @tally) and Actions.attempt never called
@@ -226,7 +238,7 @@ pub fn Reconciliation.add_sweeps(edit self, sweeps: [Sweep]) -> List<Change> use
 
   claim are_in_order(result, @survey.register())
 
-  // The harm: an asset that has turned up is never chased again, so no withdrawal comes too soon.
+  // The harm: an asset that has turned up is never chased again because of a later sweep.
   claim every row, finding in old @findings {
     if finding.status is :found | :misplaced { @findings[row].status is :found | :misplaced }
   }
@@ -243,7 +255,7 @@ pub fn Reconciliation.add_sweeps(edit self, sweeps: [Sweep]) -> List<Change> use
     invariant every other, finding in @findings {
       finding.asset == earlier[other].asset
         and if rows[..at].has(other) {
-          is_right(finding, @survey.before_retag(other), @survey.all_sweeps())
+          is_right(finding, @survey.tags_of(other), @survey.all_sweeps())
         } else {
           finding.status == earlier[other].status
         }
@@ -281,13 +293,7 @@ pub fn Reconciliation.add_sweeps(edit self, sweeps: [Sweep]) -> List<Change> use
   prove every row, finding in earlier {
     never_goes_back(finding.status, @findings[row].status)
   } by {
-    only_moves_on(
-      finding,
-      @findings[row],
-      @survey.before_retag(row),
-      (old @survey).all_sweeps(),
-      sweeps,
-    )
+    only_moves_on(finding, @findings[row], @survey.tags_of(row), (old @survey).all_sweeps(), sweeps)
   }
 
   changes
@@ -322,25 +328,25 @@ spec fn never_goes_back(earlier: Status, later: Status) -> Bool {
 proof fn only_moves_on(
   earlier: Finding,
   later: Finding,
-  before_retag: Sighting,
+  tags: [Text],
   sweeps: [Sweep],
   more: [Sweep],
 ) {
   require earlier.asset == later.asset
-  require is_right(earlier, before_retag, sweeps) and is_right(later, before_retag, sweeps + more)
+  require is_right(earlier, tags, sweeps) and is_right(later, tags, sweeps + more)
   claim never_goes_back(earlier.status, later.status)
 }
 
 // Gives the asset that has `tag` a new one, and returns its change of status, if there is one.
-// Every read of the new tag counts for it, whenever it was made. Until there is one, an asset that
-// had been read keeps the status that those reads give it. It runs no action, and forgets none.
+// It keeps its earlier tags, and every read of any of them counts for it, whenever it was made.
+// Giving it one of those undoes its retags since then. It runs no action, and forgets none.
 pub fn Reconciliation.retag(edit self, tag: Str, new_tag: Str) -> Change?
     fails NoSuchAsset | TagInUse uses nothing {
   // It's refused just for these two reasons, in this order, and names the tag at fault.
   spec register = (old @survey).register()
   claim (fails NoSuchAsset { .. }) == not is_registered(tag, register)
   claim (fails TagInUse { .. })
-    == (is_registered(tag, register) and new_tag != tag and is_registered(new_tag, register))
+    == (is_registered(tag, register) and (old @survey).is_taken(new_tag, tag))
   claim if fails NoSuchAsset { tag: named } { named == tag }
   claim if fails TagInUse { tag: named } { named == new_tag }
   claim if fails or new_tag == tag { identical(self, old self) }
@@ -352,7 +358,7 @@ pub fn Reconciliation.retag(edit self, tag: Str, new_tag: Str) -> Change?
   // No other asset is touched.
   claim every row, finding in old @findings {
     if finding.asset.tag != tag {
-      @findings[row] == finding and @survey.before_retag(row) == (old @survey).before_retag(row)
+      @findings[row] == finding and @survey.tags_of(row) == (old @survey).tags_of(row)
     }
   }
 
@@ -370,16 +376,20 @@ pub fn Reconciliation.retag(edit self, tag: Str, new_tag: Str) -> Change?
     }
   }
 
-  // Its status goes by the new tag if that's been read, and otherwise stays as it was.
+  // It gains the new tag or goes back to it, and its status goes by the tags that it then has.
   claim if succeeds {
     every row, finding in old @findings {
       if finding.asset.tag == tag {
-        if was_read(new_tag, @survey.all_sweeps()) {
-          follows_the_table(@findings[row], :unseen, @survey.all_sweeps())
-        } else {
-          @findings[row].status == finding.status and @was_seen(row) == (old self).was_seen(row)
-        }
+        @survey.tags_of(row) == after_retag((old @survey).tags_of(row), new_tag)
+          and follows_the_table(@findings[row], @survey.tags_of(row), @survey.all_sweeps())
       }
+    }
+  }
+
+  // The harm: short of an undo, nobody is chased for an asset that a reader saw.
+  claim every row, finding in @findings {
+    if (old self).was_seen(row) and not (old @survey).tags_of(row).has(new_tag) {
+      @was_seen(row) and finding.status != :missing
     }
   }
 
@@ -390,9 +400,8 @@ pub fn Reconciliation.retag(edit self, tag: Str, new_tag: Str) -> Change?
   new_status = @survey.status_at(row)
   if new_status == old_status { return none }
 
-  // A retag never makes an asset missing, so one whose status changes isn't missing now.
   @findings[row].status = new_status
-  @missing.remove(row)
+  if new_status == :missing { @missing.add(row) } else { @missing.remove(row) }
   Change { asset: @findings[row].asset, old_status, new_status }
 }
 
@@ -412,22 +421,18 @@ spec fn in_order_with(findings: [Finding], status: Status) -> [Asset] {
   findings.filter(finding => finding.status == status).map(finding => finding.asset)
 }
 
-// Returns the sweeps that read a registered asset's tag, in the order they were given. Their rooms
-// are where to look for one that's misplaced.
+// Returns the sweeps that read any tag of the asset whose present tag this is, once each, in the
+// order they were given. Their rooms are where to look for one that's misplaced.
 pub fn Reconciliation.sweeps_that_read(self, tag: Str) -> List<read Sweep> {
-  claim every sweep: Sweep {
-    is_a_reader = @survey.all_sweeps().has(sweep) and sweep.tags.has(tag)
-    result.has(sweep) == (is_a_reader and is_registered(tag, @survey.register()))
-  }
+  claim every sweep: Sweep { result.has(sweep) == @survey.is_reader(sweep, tag) }
 
   @survey.sweeps_that_read(tag)
 }
 
-// Returns the tags that were read but aren't in the register, once each, in the order first read.
+// Returns the tags that were read but belong to no asset, once each, in the order first read.
 pub fn Reconciliation.unknown_tags(self) -> List<Text> {
   claim every tag: Text {
-    result.has(tag)
-      == (was_read(tag, @survey.all_sweeps()) and not is_registered(tag, @survey.register()))
+    result.has(tag) == (was_read(tag, @survey.all_sweeps()) and not @survey.knows(tag))
   }
 
   claim result.all_distinct(tag => tag)

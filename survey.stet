@@ -3,6 +3,7 @@
 
 import bitset { BitSet }
 import idmap { Groups, Id, IdMap, ManyToMany, NamedIdMap }
+import ./labels { Labels, after_retag }
 
 // One row of the register. `room` is where the asset is recorded as being.
 pub data Asset { tag: Text, room: Text, custodian: Text? = none }
@@ -32,22 +33,20 @@ NoSuchAsset is Shown {
   fn text(self) -> Text { "no asset has the tag {@tag}" }
 }
 
-// A retag was refused, since another asset has this tag.
+// A retag was refused, since another asset has this as its present tag or an earlier one.
 pub data TagInUse { tag: Text }
 
 TagInUse is Shown {
   fn text(self) -> Text { "another asset has the tag {@tag}" }
 }
 
-// Whether an asset was read by no sweep, only by those of other rooms, or by one of its own room.
-pub type Sighting = unseen | elsewhere | at_home
-
 // The flag saves listing a room's sweeps again for each of its assets.
 type Room { name: Text, is_covered: Bool = false }
 
 // `rooms` has only those that the register names, since covering any other settles nothing.
 pub type Survey {
-  assets: NamedIdMap<Text, Asset> = NamedIdMap.new(),
+  assets: IdMap<Asset> = IdMap.new(),
+  labels: Labels = Labels.new(),
   rooms: NamedIdMap<Text, Room> = NamedIdMap.new(),
   sweeps: IdMap<Sweep> = IdMap.new(),
   homes: Groups<Room, Asset> = Groups.new(),
@@ -56,21 +55,15 @@ pub type Survey {
   // For each tag that's been read, the positions of the sweeps that read it. Unknown tags are here
   // too, since a retag may give one to an asset.
   readers: Map<Text, List<Size>> = Map(),
-
-  // For each row that's been retagged, how it had been seen by then. That stands in until its new
-  // tag is read, since an asset that a sweep read must never be reported missing.
-  seen_before_retag: Map<Int, Sighting> = Map(),
 }
-  claim @homes.joins(@rooms.by_id, @assets.by_id)
+  claim @homes.joins(@rooms.by_id, @assets)
   claim @covers.joins(@sweeps, @rooms.by_id)
 
-  // An asset is found by its tag, and a room by its name.
-  claim every id: Id<Asset> {
-    if @assets.has(id) { @assets.find(@assets.at(id).tag) == id }
-  }
-  claim every tag: Text {
-    if @assets.find(tag) is some(id) { @assets.at(id).tag == tag }
-  }
+  // Each asset's last label is its present tag.
+  claim @labels.by_row.size == @assets.values.size
+  claim every row, asset in @assets.values { @labels.of(row).last() == asset.tag }
+
+  // A room is found by its name.
   claim every id: Id<Room> {
     if @rooms.has(id) { @rooms.find(@rooms.at(id).name) == id }
   }
@@ -112,8 +105,17 @@ pub spec fn was_read(tag: Text, sweeps: [Sweep]) -> Bool {
   any sweep in sweeps { sweep.tags.has(tag) }
 }
 
-pub spec fn was_read_in_its_room(asset: Asset, sweeps: [Sweep]) -> Bool {
-  any sweep in sweeps { sweep.rooms.has(asset.room) and sweep.tags.has(asset.tag) }
+pub spec fn reads_any(sweep: Sweep, tags: [Text]) -> Bool {
+  any tag in tags { sweep.tags.has(tag) }
+}
+
+// Whether a sweep read an asset that has these tags.
+pub spec fn was_seen(tags: [Text], sweeps: [Sweep]) -> Bool {
+  any sweep in sweeps { reads_any(sweep, tags) }
+}
+
+pub spec fn was_seen_in(room: Text, tags: [Text], sweeps: [Sweep]) -> Bool {
+  any sweep in sweeps { sweep.rooms.has(room) and reads_any(sweep, tags) }
 }
 
 pub spec fn is_registered(tag: Text, register: [Asset]) -> Bool {
@@ -130,34 +132,54 @@ pub spec fn has_distinct_tags(assets: [Asset]) -> Bool {
   }
 }
 
-// An asset goes by the reads of its tag, or if there are none, by how it was seen before its retag.
-pub spec fn sighting(asset: Asset, before_retag: Sighting, sweeps: [Sweep]) -> Sighting {
-  if not was_read(asset.tag, sweeps) { return before_retag }
-  if was_read_in_its_room(asset, sweeps) { :at_home } else { :elsewhere }
-}
-
-pub spec fn is_right(finding: Finding, before_retag: Sighting, sweeps: [Sweep]) -> Bool {
+pub spec fn is_right(finding: Finding, tags: [Text], sweeps: [Sweep]) -> Bool {
   is_swept = is_covered(finding.asset.room, sweeps)
-  seen = sighting(finding.asset, before_retag, sweeps)
+  is_at_home = was_seen_in(finding.asset.room, tags, sweeps)
   match finding.status {
-    :found => is_swept and seen == :at_home
-    :misplaced => is_swept and seen == :elsewhere
-    :missing => is_swept and seen == :unseen
+    :found => is_swept and is_at_home
+    :misplaced => is_swept and was_seen(tags, sweeps) and not is_at_home
+    :missing => is_swept and not was_seen(tags, sweeps)
     :unchecked => not is_swept
   }
 }
 
-pub spec fn Survey.register(self) -> [Asset] { @assets.by_id.values }
+pub spec fn Survey.register(self) -> [Asset] { @assets.values }
 pub spec fn Survey.all_sweeps(self) -> [Sweep] { @sweeps.values }
+
+// A row's earlier tags, oldest first, and then its present one.
+pub spec fn Survey.tags_of(self, row: Int) -> [Text] { @labels.of(row) }
+
+// Whether this is any asset's present tag or an earlier one.
+pub spec fn Survey.knows(self, tag: Text) -> Bool {
+  any row in 0..@register().size { @tags_of(row).has(tag) }
+}
+
+// Whether `new_tag` belongs to an asset other than the one whose present tag is `tag`.
+pub spec fn Survey.is_taken(self, new_tag: Text, tag: Text) -> Bool {
+  any row, asset in @register() { asset.tag != tag and @tags_of(row).has(new_tag) }
+}
+
+// Whether this sweep read any tag of the asset whose present tag is `tag`.
+pub spec fn Survey.is_reader(self, sweep: Sweep, tag: Text) -> Bool {
+  @all_sweeps().has(sweep)
+    and any row, asset in @register() { asset.tag == tag and reads_any(sweep, @tags_of(row)) }
+}
 
 fn Survey.readers_of(self, tag: Str) -> [Size] { @readers.get(tag) else [] }
 
-pub fn Survey.before_retag(self, row: Int) -> Sighting { @seen_before_retag.get(row) else :unseen }
+// Returns the row of the asset that has this as its present tag.
+fn Survey.row_of(self, tag: Str) -> Size? {
+  claim every row, asset in @register() { (result == row) == (asset.tag == tag) }
+  claim if result is some(row) { row < @register().size }
+
+  row = try @labels.owner(tag)
+  if @assets.values[row].tag == tag { row } else { none }
+}
 
 // Whether there's a finding for each asset, in the register's order, and each has the right status.
 pub spec fn Survey.agrees_with(self, findings: [Finding]) -> Bool {
   findings.size == @register().size and every row, finding in findings {
-    finding.asset == @register()[row] and is_right(finding, @before_retag(row), @all_sweeps())
+    finding.asset == @register()[row] and is_right(finding, @tags_of(row), @all_sweeps())
   }
 }
 
@@ -169,13 +191,14 @@ pub fn Survey.new(register: [Asset], sweeps: [Sweep]) -> Survey fails DuplicateT
   }
 
   claim if succeeds {
-    every row: Int { result.before_retag(row) == :unseen }
+    every row, asset in register { result.tags_of(row) == [asset.tag] }
   }
 
   var survey = Survey {}
   for at, asset in register {
     invariant survey.register() == register[..at] and survey.all_sweeps().is_empty()
     invariant has_distinct_tags(register[..at])
+    invariant every row in 0..at { survey.tags_of(row) == [register[row].tag] }
 
     survey.add_asset(asset)
   }
@@ -192,10 +215,13 @@ pub fn Survey.new(register: [Asset], sweeps: [Sweep]) -> Survey fails DuplicateT
 fn Survey.add_asset(edit self, asset: Asset) fails DuplicateTag {
   // The sweeps that were already there wouldn't be linked to its room.
   proved require @sweeps.values.is_empty()
-  claim fails == any other in (old self).register() { other.tag == asset.tag }
+  claim fails == (old self).knows(asset.tag)
   claim if succeeds { @register() == (old self).register() + [asset] }
 
-  id = @assets.add(asset.tag, asset) else fail DuplicateTag { tag: asset.tag }
+  if @labels.owner(asset.tag) is not none { fail DuplicateTag { tag: asset.tag } }
+
+  @labels.add_row(asset.tag)
+  id = @assets.add(asset)
   room = @rooms.find_or_add_by(asset.room, _ => Room { name: asset.room })
   @homes.put(room, id)
 }
@@ -249,13 +275,13 @@ fn Survey.add_sweep(edit self, sweep: Sweep) {
 pub fn Survey.add_sweeps(edit self, sweeps: [Sweep], findings: [Finding]) -> BitSet {
   proved require @agrees_with(findings)
   claim @register() == (old self).register() and @all_sweeps() == (old self).all_sweeps() + sweeps
-  claim every row: Int { @before_retag(row) == (old self).before_retag(row) }
+  claim every row: Int { @tags_of(row) == (old self).tags_of(row) }
   claim every row: Int {
     if result.has(row) { 0 <= row < findings.size }
   }
 
   claim every row, finding in findings {
-    result.has(row) or is_right(finding, @before_retag(row), @all_sweeps())
+    result.has(row) or is_right(finding, @tags_of(row), @all_sweeps())
   }
 
   var stale = BitSet.new()
@@ -263,7 +289,7 @@ pub fn Survey.add_sweeps(edit self, sweeps: [Sweep], findings: [Finding]) -> Bit
     // The findings are from before this call, but one that isn't marked is still right, so it can
     // be judged against the next sweep.
     invariant every row, finding in findings {
-      stale.has(row) or is_right(finding, @before_retag(row), @all_sweeps())
+      stale.has(row) or is_right(finding, @tags_of(row), @all_sweeps())
     }
 
     @mark_newly_covered(sweep, edit stale)
@@ -275,12 +301,10 @@ pub fn Survey.add_sweeps(edit self, sweeps: [Sweep], findings: [Finding]) -> Bit
 }
 
 // Whether this sweep's reads may change a finding that was right before it.
-spec fn turns_up(finding: Finding, before_retag: Sighting, sweep: Sweep) -> Bool {
+spec fn turns_up(finding: Finding, tags: [Text], sweep: Sweep) -> Bool {
   is_home = sweep.rooms.has(finding.asset.room)
-  sweep.tags.has(finding.asset.tag)
-    and (finding.status == :missing
-      or (finding.status == :misplaced and is_home)
-      or (finding.status == :found and before_retag == :at_home and not is_home))
+  reads_any(sweep, tags)
+    and (finding.status == :missing or (finding.status == :misplaced and is_home))
 }
 
 fn Survey.mark_newly_covered(self, sweep: Sweep, edit rows: BitSet) {
@@ -293,7 +317,7 @@ fn Survey.mark_newly_covered(self, sweep: Sweep, edit rows: BitSet) {
   for done, name in names {
     invariant every id: Id<Asset> {
       if @assets.has(id) and names[..done].has(@assets.at(id).room) {
-        rows.has(@assets.by_id.position_of(id)) or is_covered(@assets.at(id).room, @all_sweeps())
+        rows.has(@assets.position_of(id)) or is_covered(@assets.at(id).room, @all_sweeps())
       }
     }
 
@@ -304,15 +328,15 @@ fn Survey.mark_newly_covered(self, sweep: Sweep, edit rows: BitSet) {
     members = @homes.members_of(room)
     for at, asset in members {
       invariant @only_gains(rows, earlier)
-      invariant every i in 0..at { rows.has(@assets.by_id.position_of(members[i])) }
+      invariant every i in 0..at { rows.has(@assets.position_of(members[i])) }
 
-      rows.add(@assets.by_id.position_of(asset))
+      rows.add(@assets.position_of(asset))
     }
   }
 
   prove every row, asset in @register() {
-    id = @assets.by_id.id_at(row)
-    @assets.has(id) and @assets.at(id) == asset and @assets.by_id.position_of(id) == row
+    id = @assets.id_at(row)
+    @assets.has(id) and @assets.at(id) == asset and @assets.position_of(id) == row
   }
 }
 
@@ -323,33 +347,24 @@ fn Survey.mark_turned_up(self, sweep: Sweep, findings: [Finding], edit rows: Bit
   proved require every row, finding in findings { finding.asset == @register()[row] }
   claim @only_gains(rows, old rows)
   claim every row, finding in findings {
-    rows.has(row) or not turns_up(finding, @before_retag(row), sweep)
-  }
-
-  prove every row, finding in findings {
-    id = @assets.by_id.id_at(row)
-    @assets.find(finding.asset.tag) == id and @assets.by_id.position_of(id) == row
+    rows.has(row) or not turns_up(finding, @tags_of(row), sweep)
   }
 
   rooms = Set.of(sweep.rooms)
   for at, tag in sweep.tags {
     invariant @only_gains(rows, old rows)
     invariant every other, finding in findings {
-      if sweep.tags[..at].has(finding.asset.tag)
-          and turns_up(finding, @before_retag(other), sweep) {
+      if (any read_tag in sweep.tags[..at] { @tags_of(other).has(read_tag) })
+          and turns_up(finding, @tags_of(other), sweep) {
         rows.has(other)
       }
     }
 
-    asset = @assets.find(tag) else continue
-    row = @assets.by_id.position_of(asset)
+    row = @labels.owner(tag) else continue
     is_news = match findings[row].status {
       :missing => true
       :misplaced => rooms.has(findings[row].asset.room)
-
-      // It may be found only by an earlier tag, which stops counting once this one is read.
-      :found => @before_retag(row) == :at_home and not rooms.has(findings[row].asset.room)
-      :unchecked => false
+      :found | :unchecked => false
     }
 
     if is_news { rows.add(row) }
@@ -363,12 +378,12 @@ spec fn Survey.only_gains(self, rows: BitSet, earlier: BitSet) -> Bool {
   }
 }
 
-// Gives an asset a new tag, and returns its row.
+// Gives an asset a new tag, or one of its earlier ones, and returns its row.
 pub fn Survey.retag(edit self, tag: Str, new_tag: Str) -> Size fails NoSuchAsset | TagInUse {
   spec register = (old self).register()
   claim (fails NoSuchAsset { .. }) == not is_registered(tag, register)
   claim (fails TagInUse { .. })
-    == (is_registered(tag, register) and new_tag != tag and is_registered(new_tag, register))
+    == (is_registered(tag, register) and (old self).is_taken(new_tag, tag))
   claim if fails NoSuchAsset { tag: named } { named == tag }
   claim if fails TagInUse { tag: named } { named == new_tag }
   claim if fails or new_tag == tag { identical(self, old self) }
@@ -380,75 +395,52 @@ pub fn Survey.retag(edit self, tag: Str, new_tag: Str) -> Size fails NoSuchAsset
       and @register() == register.with_item_at(result, Asset { ..register[result], tag: new_tag })
   }
 
-  claim if succeeds and new_tag != tag {
-    every row: Int {
-      @before_retag(row)
-        == if row == result {
-          sighting(register[row], (old self).before_retag(row), @all_sweeps())
-        } else {
-          (old self).before_retag(row)
-        }
-    }
+  claim if succeeds {
+    @tags_of(result) == after_retag((old self).tags_of(result), new_tag)
   }
 
-  proof finds_just_the_registered(self)
+  claim if succeeds {
+    every row: Int { row == result or @tags_of(row) == (old self).tags_of(row) }
+  }
 
-  asset = @assets.find(tag) else fail NoSuchAsset { tag }
-  row = @assets.by_id.position_of(asset)
+  row = @row_of(tag) else fail NoSuchAsset { tag }
   if new_tag == tag { return row }
+  if @labels.owner(new_tag) is some(owner) and owner != row { fail TagInUse { tag: new_tag } }
 
-  seen = @sighting_of(asset)
-  if not @assets.rename(asset, new_tag) { fail TagInUse { tag: new_tag } }
-  @assets.at(asset).tag = new_tag
-  @seen_before_retag[row] = seen
+  @labels.retag(row, new_tag)
+  @assets.at(@assets.id_at(row)).tag = new_tag
   row
 }
 
 pub fn Survey.status_at(self, row: Size) -> Status {
   proved require row < @register().size
-  claim is_right(
-    Finding { asset: @register()[row], status: result },
-    @before_retag(row),
-    @all_sweeps(),
-  )
+  claim is_right(Finding { asset: @register()[row], status: result }, @tags_of(row), @all_sweeps())
 
-  @status_of(@assets.by_id.id_at(row))
+  room = @home_of(@assets.id_at(row))
+  if not @rooms.at(room).is_covered { return :unchecked }
+
+  tags = @labels.of(row)
+  if tags.any(tag => @is_read_in(room, tag)) { return :found }
+  if tags.any(tag => not @readers_of(tag).is_empty()) { :misplaced } else { :missing }
+}
+
+fn Survey.is_read_in(self, room: Id<Room>, tag: Str) -> Bool {
+  proved require @rooms.has(room)
+  claim result == any sweep in @all_sweeps() {
+    sweep.rooms.has(@rooms.at(room).name) and sweep.tags.has(tag)
+  }
+
+  @readers_of(tag).any(at => @covers.has(@sweeps.id_at(at), room))
 }
 
 // Returns a finding for each asset, in the register's order.
 pub fn Survey.findings(self) -> List<Finding> {
   claim @agrees_with(result)
 
-  List.filled_by(@assets.by_id.size(), position => {
-    id = @assets.by_id.id_at(position)
-    Finding { asset: @assets.at(id), status: @status_of(id) }
+  List.filled_by(@assets.size(), row => Finding {
+    asset: @assets.values[row],
+    status: @status_at(row),
   })
-}
-
-fn Survey.status_of(self, asset: Id<Asset>) -> Status {
-  proved require @assets.has(asset)
-  spec before_retag = @before_retag(@assets.by_id.position_of(asset))
-  claim is_right(Finding { asset: @assets.at(asset), status: result }, before_retag, @all_sweeps())
-
-  if not @rooms.at(@home_of(asset)).is_covered { return :unchecked }
-
-  match @sighting_of(asset) {
-    :unseen => :missing
-    :elsewhere => :misplaced
-    :at_home => :found
-  }
-}
-
-fn Survey.sighting_of(self, asset: Id<Asset>) -> Sighting {
-  proved require @assets.has(asset)
-  spec before_retag = @before_retag(@assets.by_id.position_of(asset))
-  claim result == sighting(@assets.at(asset), before_retag, @all_sweeps())
-
-  readers = @readers_of(@assets.at(asset).tag)
-  if readers.is_empty() { return @before_retag(@assets.by_id.position_of(asset)) }
-
-  room = @home_of(asset)
-  if readers.any(at => @covers.has(@sweeps.id_at(at), room)) { :at_home } else { :elsewhere }
 }
 
 fn Survey.home_of(self, asset: Id<Asset>) -> Id<Room> {
@@ -456,17 +448,15 @@ fn Survey.home_of(self, asset: Id<Asset>) -> Id<Room> {
 }
 
 pub fn Survey.sweeps_that_read(self, tag: Str) -> List<read Sweep> {
-  claim every sweep: Sweep {
-    result.has(sweep)
-      == (is_registered(tag, @register()) and @all_sweeps().has(sweep) and sweep.tags.has(tag))
-  }
-
-  proof finds_just_the_registered(self)
+  claim every sweep: Sweep { result.has(sweep) == @is_reader(sweep, tag) }
 
   var readers = List<read Sweep>()
-  if @assets.find(tag) is none { return readers }
+  row = @row_of(tag) else return readers
 
-  positions = @readers_of(tag)
+  var positions = List<Size>()
+  for each in @labels.of(row) { positions.extend(@readers_of(each)) }
+  positions.sort()
+  positions.dedup()
   for at, position in positions {
     invariant readers.size == at and every i in 0..at { readers[i] == @sweeps.values[positions[i]] }
 
@@ -478,39 +468,27 @@ pub fn Survey.sweeps_that_read(self, tag: Str) -> List<read Sweep> {
 
 pub fn Survey.unknown_tags(self) -> List<Text> {
   claim every tag: Text {
-    result.has(tag) == (was_read(tag, @all_sweeps()) and not is_registered(tag, @register()))
+    result.has(tag) == (was_read(tag, @all_sweeps()) and not @knows(tag))
   }
 
   claim result.all_distinct(tag => tag)
-
-  proof finds_just_the_registered(self)
 
   var unknown = Set<Text>()
   for done, sweep in @sweeps.values {
     invariant every other: Text {
       unknown.has(other)
-        == (@assets.find(other) is none and was_read(other, @sweeps.values[..done]))
+        == (@labels.owner(other) is none and was_read(other, @sweeps.values[..done]))
     }
 
     for at, tag in sweep.tags {
       invariant every other: Text {
         is_seen = was_read(other, @sweeps.values[..done]) or sweep.tags[..at].has(other)
-        unknown.has(other) == (@assets.find(other) is none and is_seen)
+        unknown.has(other) == (@labels.owner(other) is none and is_seen)
       }
 
-      if @assets.find(tag) is none { _ = unknown.add(tag) }
+      if @labels.owner(tag) is none { _ = unknown.add(tag) }
     }
   }
 
   unknown.keys()
-}
-
-proof fn finds_just_the_registered(survey: Survey) {
-  claim every tag: Text {
-    (survey.assets.find(tag) is not none) == is_registered(tag, survey.register())
-  }
-
-  prove every i, asset in survey.register() {
-    survey.assets.at(survey.assets.by_id.id_at(i)) == asset
-  }
 }

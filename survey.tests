@@ -1,4 +1,6 @@
-fn Survey.recorded_room(self, tag: Str) -> Text? { @rooms.name_of(@home_of(try @assets.find(tag))) }
+fn Survey.recorded_room(self, tag: Str) -> Text? {
+  @rooms.name_of(@home_of(@assets.id_at(try @row_of(tag))))
+}
 
 test "each asset is linked to its recorded room" {
   register = [

@@ -164,7 +164,7 @@ test "a refusal changes nothing, and nor does giving an asset its own tag" {
   expect fire(edit reconciliation) == ["scope", "pump"]
 }
 
-test "only an asset's latest tag is in the register, and tags are compared exactly" {
+test "an asset is retagged only by its latest tag, and tags are compared exactly" {
   var reconciliation = audit()
   expect retag(edit reconciliation, "fan", "N3") is none
   expect retag(edit reconciliation, "N3", "N4") is none
@@ -184,22 +184,24 @@ data Problem {}
 
 test "tickets go with the asset, and not with its tag" {
   var reconciliation = audit()
-  expect fire(edit reconciliation) == ["scope", "pump"]
+  expect retag(edit reconciliation, "scope", "N4") is none
+  expect fire(edit reconciliation) == ["N4", "pump"]
+  expect retag(edit reconciliation, "N4", "scope") is none
   expect retag(edit reconciliation, "scope", "N3") is none
-  expect retag(edit reconciliation, "fan", "scope") is none
-  expect walk(edit reconciliation, "store", []) == ["scope: unchecked to missing"]
-  expect fire(edit reconciliation) == ["scope"]
+  expect retag(edit reconciliation, "fan", "N4") is none
+  expect walk(edit reconciliation, "store", []) == ["N4: unchecked to missing"]
+  expect fire(edit reconciliation) == ["N4"]
 
   expect reconciliation.fire(actions => {
     actions.add("notice", asset => if asset.custodian == "ann" { fail Problem {} })
   }) fails Unfinished { failures: [ActionFailure { tag: "N3", .. }], waiting: 0 }
 }
 
-test "a later read of the old tag is only an unknown tag" {
+test "a later read of the old tag finds the asset, and isn't an unknown tag" {
   var reconciliation = audit()
   expect retag(edit reconciliation, "pump", "N3") is none
-  expect walk(edit reconciliation, "lab", ["pump"]).is_empty()
-  expect reconciliation.unknown_tags() == ["N1", "N2", "pump"]
+  expect walk(edit reconciliation, "lab", ["pump"]) == ["N3: missing to found"]
+  expect reconciliation.unknown_tags() == ["N1", "N2"]
 }
 
 test "an asset that was found isn't missing under a tag that no sweep has read" {
@@ -208,8 +210,8 @@ test "an asset that was found isn't missing under a tag that no sweep has read" 
   expect retag(edit reconciliation, "N3", "N4") is none
   expect walk(edit reconciliation, "lab", []).is_empty()
   expect tags(reconciliation, :found) == ["N4"]
-  expect readers(reconciliation, "N4").is_empty()
-  expect reconciliation.unknown_tags() == ["kettle", "N1", "N2"]
+  expect readers(reconciliation, "N4") == ["morning"]
+  expect reconciliation.unknown_tags() == ["N1", "N2"]
   expect fire(edit reconciliation) == ["scope", "pump"]
 }
 
@@ -221,30 +223,33 @@ test "an asset that was read while unchecked isn't missing once its room is cove
   expect walk(edit reconciliation, "shop", ["N3"]) == ["N3: misplaced to found"]
 }
 
-test "once the new tag is read, before the retag or after, only its reads count" {
+test "a found asset stays found if its new tag is read elsewhere, before the retag or after" {
   var reconciliation = audit()
   if each(true, false) {
-    expect retag(edit reconciliation, "kettle", "N2") == "N2: found to misplaced"
+    expect retag(edit reconciliation, "kettle", "N2") is none
   } else {
     expect retag(edit reconciliation, "kettle", "N3") is none
-    expect walk(edit reconciliation, "corridor", ["N3"]) == ["N3: found to misplaced"]
+    expect walk(edit reconciliation, "corridor", ["N3"]).is_empty()
   }
+
+  expect reconciliation.findings[2].status == :found
 }
 
 test "an asset that has turned up can still be withdrawn after another retag" {
   var reconciliation = audit()
   expect fire(edit reconciliation) == ["scope", "pump"]
   expect retag(edit reconciliation, "scope", "N1") == "N1: missing to found"
-  expect retag(edit reconciliation, "N1", "scope") is none
-  expect withdraw(edit reconciliation) == ["scope found"]
+  expect retag(edit reconciliation, "N1", "N3") is none
+  expect withdraw(edit reconciliation) == ["N3 found"]
 }
 
-test "a tag that's passed on brings its reads, and the asset that had it keeps its status" {
+test "a tag that's undone and passed on takes its reads with it" {
   var reconciliation = audit()
-  expect retag(edit reconciliation, "kettle", "N3") is none
-  expect retag(edit reconciliation, "pump", "kettle") == "kettle: missing to found"
-  expect tags(reconciliation, :found) == ["N3", "kettle"]
-  expect readers(reconciliation, "kettle") == ["morning"]
+  expect retag(edit reconciliation, "kettle", "N1") is none
+  expect retag(edit reconciliation, "N1", "kettle") is none
+  expect retag(edit reconciliation, "pump", "N1") == "N1: missing to found"
+  expect tags(reconciliation, :found) == ["kettle", "N1"]
+  expect readers(reconciliation, "N1") == ["morning"]
 }
 
 test "a sweep that read the old label counts, whether it's added before the retag or after" {
@@ -335,4 +340,11 @@ test "an undo drops every tag since, and keeps those before" {
   expect reconciliation.unknown_tags() == ["N1"]
   expect reconciliation.retag("scope", "pump") fails TagInUse { tag: "pump" }
   expect retag(edit reconciliation, "scope", "N5") is none
+}
+
+test "two assets can't swap tags, even by way of a spare one" {
+  var reconciliation = audit()
+  expect retag(edit reconciliation, "kettle", "spare") is none
+  expect reconciliation.retag("scope", "kettle") fails TagInUse { tag: "kettle" }
+  expect reconciliation.retag("spare", "scope") fails TagInUse { tag: "scope" }
 }

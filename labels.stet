@@ -1,0 +1,64 @@
+// Which tags belong to which asset. An asset is known here by its row, which is its position in the
+// register.
+
+// Where a tag is among `by_row`.
+data Place { row: Size, index: Size }
+
+// Each row has its earlier tags, oldest first, and then its present one.
+pub type Labels { pub readonly by_row: List<List<Text>>, places: Map<Text, Place> }
+  claim every tag: Text {
+    if @places.get(tag) is some(place) {
+      place.row < @by_row.size
+        and place.index < @by_row[place.row].size
+        and @by_row[place.row][place.index] == tag
+    }
+  }
+  claim every row, tags in @by_row {
+    every index, tag in tags {
+      @places.get(tag) is some(place) and place.row == row and place.index == index
+    }
+  }
+
+pub fn Labels.new() -> Labels { Labels { by_row: [], places: Map() } }
+
+pub fn Labels.of(self, row: Int) -> [Text] { @by_row.get(row) else [] }
+
+// Returns the row that has this as its present tag or an earlier one.
+pub fn Labels.owner(self, tag: Str) -> Size? {
+  claim every row: Int { (result == row) == @of(row).has(tag) }
+
+  @places.get(tag)?.row
+}
+
+// Adds a row, whose only tag this is.
+pub fn Labels.add_row(edit self, tag: Str) {
+  proved require @owner(tag) is none
+  claim @by_row.size == old @by_row.size + 1
+  claim every row: Int {
+    if row == old @by_row.size { @of(row) == [tag] } else { @of(row) == (old self).of(row) }
+  }
+
+  @places[tag] = Place { row: @by_row.size, index: 0 }
+  @by_row.push([tag])
+}
+
+// An asset keeps its tags and gains the new one, unless that's one of them already. Then it loses
+// those that came after.
+pub spec fn after_retag(tags: [Text], new_tag: Text) -> [Text] {
+  if tags.find(new_tag) is some(index) { tags[..index + 1] } else { tags + [new_tag] }
+}
+
+// Makes this the row's present tag. If it's an earlier one, the tags since then are freed.
+pub fn Labels.retag(edit self, row: Size, new_tag: Str) {
+  proved require row < @by_row.size and (@owner(new_tag) is none or @owner(new_tag) == row)
+  claim @by_row.size == old @by_row.size
+  claim @of(row) == after_retag((old self).of(row), new_tag)
+  claim every other: Int { other == row or @of(other) == (old self).of(other) }
+
+  if @places.get(new_tag)?.index is some(index) {
+    for undone in @by_row[row].split_off(index + 1) { @places.swap_remove(undone) }
+  } else {
+    @places[new_tag] = Place { row, index: @by_row[row].size }
+    @by_row[row].push(new_tag)
+  }
+}

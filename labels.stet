@@ -56,7 +56,19 @@ pub fn Labels.retag(edit self, row: Size, new_tag: Str) {
   claim every other: Int { other == row or @of(other) == (old self).of(other) }
 
   if @places.get(new_tag)?.index is some(index) {
-    for undone in @by_row[row].split_off(index + 1) { @places.swap_remove(undone) }
+    // It spares an importer a long search.
+    prove @by_row[row].find(new_tag) == index
+
+    undone = @by_row[row].split_off(index + 1)
+    for done, tag in undone {
+      // It spares an importer a long search.
+      invariant every other: Text {
+        @places.get(other)
+          == if undone[..done].has(other) { none } else { (old @places).get(other) }
+      }
+
+      @places.swap_remove(tag)
+    }
   } else {
     @places[new_tag] = Place { row, index: @by_row[row].size }
     @by_row[row].push(new_tag)

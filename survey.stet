@@ -88,7 +88,8 @@ pub type Survey {
   }
   claim every tag: Text {
     every at: Size {
-      @readers_of(tag).has(at) == (at < @sweeps.values.size and @sweeps.values[at].tags.has(tag))
+      has_reader(@readers, tag, at)
+        == (at < @sweeps.values.size and @sweeps.values[at].tags.has(tag))
     }
   }
   claim every room: Id<Room> {
@@ -96,6 +97,10 @@ pub type Survey {
       @rooms.at(room).is_covered == is_covered(@rooms.at(room).name, @sweeps.values)
     }
   }
+
+spec fn has_reader(readers: Map<Text, List<Size>>, tag: Text, at: Size) -> Bool {
+  readers.get(tag) is some(positions) and positions.has(at)
+}
 
 pub spec fn is_covered(room: Text, sweeps: [Sweep]) -> Bool {
   any sweep in sweeps { sweep.rooms.has(room) }
@@ -256,17 +261,27 @@ fn Survey.add_sweep(edit self, sweep: Sweep) {
     @rooms.at(room).is_covered = true
   }
 
-  for at, tag in sweep.tags {
+  add_reader(edit @readers, sweep.tags, position)
+}
+
+fn add_reader(edit readers: Map<Text, List<Size>>, tags: [Text], position: Size) {
+  claim every tag: Text {
+    every at: Size {
+      has_reader(readers, tag, at)
+        == (has_reader(old readers, tag, at) or (at == position and tags.has(tag)))
+    }
+  }
+
+  for done, tag in tags {
     invariant every other: Text {
-      every reader: Size {
-        @readers_of(other).has(reader)
-          == ((old self).readers_of(other).has(reader)
-            or (reader == position and sweep.tags[..at].has(other)))
+      every at: Size {
+        has_reader(readers, other, at)
+          == (has_reader(old readers, other, at) or (at == position and tags[..done].has(other)))
       }
     }
 
-    edit readers = @readers.get_or_insert(tag, [])
-    if readers.last() != position { readers.push(position) }
+    edit positions = readers.get_or_insert(tag, [])
+    if positions.last() != position { positions.push(position) }
   }
 }
 
@@ -419,18 +434,34 @@ pub fn Survey.status_at(self, row: Size) -> Status {
   room = @home_of(@assets.id_at(row))
   if not @rooms.at(room).is_covered { return :unchecked }
 
-  tags = @labels.of(row)
-  if tags.any(tag => @is_read_in(room, tag)) { return :found }
-  if tags.any(tag => not @readers_of(tag).is_empty()) { :misplaced } else { :missing }
+  if @is_seen_in(room, row) { return :found }
+  if @is_seen(row) { :misplaced } else { :missing }
 }
 
-fn Survey.is_read_in(self, room: Id<Room>, tag: Str) -> Bool {
-  proved require @rooms.has(room)
-  claim result == any sweep in @all_sweeps() {
-    sweep.rooms.has(@rooms.at(room).name) and sweep.tags.has(tag)
+fn Survey.is_seen(self, row: Size) -> Bool {
+  claim result == was_seen(@tags_of(row), @all_sweeps())
+
+  for tag in @labels.of(row) {
+    if @readers_of(tag).first() is some(at) {
+      // It spares an importer a long search.
+      prove reads_any(@all_sweeps()[at], @tags_of(row))
+      return true
+    }
   }
 
-  @readers_of(tag).any(at => @covers.has(@sweeps.id_at(at), room))
+  false
+}
+
+fn Survey.is_seen_in(self, room: Id<Room>, row: Size) -> Bool {
+  proved require @rooms.has(room)
+  claim result == was_seen_in(@rooms.at(room).name, @tags_of(row), @all_sweeps())
+
+  // It spares an importer a long search.
+  prove every at, sweep in @sweeps.values {
+    @covers.has(@sweeps.id_at(at), room) == sweep.rooms.has(@rooms.at(room).name)
+  }
+
+  @labels.of(row).any(tag => @readers_of(tag).any(at => @covers.has(@sweeps.id_at(at), room)))
 }
 
 // Returns a finding for each asset, in the register's order.
@@ -453,10 +484,7 @@ pub fn Survey.sweeps_that_read(self, tag: Str) -> List<read Sweep> {
   var readers = List<read Sweep>()
   row = @row_of(tag) else return readers
 
-  var positions = List<Size>()
-  for each in @labels.of(row) { positions.extend(@readers_of(each)) }
-  positions.sort()
-  positions.dedup()
+  positions = @readers_of_row(row)
   for at, position in positions {
     invariant readers.size == at and every i in 0..at { readers[i] == @sweeps.values[positions[i]] }
 
@@ -464,6 +492,27 @@ pub fn Survey.sweeps_that_read(self, tag: Str) -> List<read Sweep> {
   }
 
   readers
+}
+
+// Returns the positions of the sweeps that read any of a row's tags, once each and in order.
+fn Survey.readers_of_row(self, row: Size) -> List<Size> {
+  claim every at: Size {
+    result.has(at) == (at < @all_sweeps().size and reads_any(@all_sweeps()[at], @tags_of(row)))
+  }
+
+  tags = @labels.of(row)
+  var positions = List<Size>()
+  for done, tag in tags {
+    invariant every at: Size {
+      positions.has(at) == (at < @all_sweeps().size and reads_any(@all_sweeps()[at], tags[..done]))
+    }
+
+    positions.extend(@readers_of(tag))
+  }
+
+  positions.sort()
+  positions.dedup()
+  positions
 }
 
 pub fn Survey.unknown_tags(self) -> List<Text> {

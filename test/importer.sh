@@ -1,7 +1,7 @@
 #!/bin/sh
 # An importer proves the claims that rule out our panics all over again, without proofs/found/ or
-# this machine's cache. So they have to pass in a program that makes every call, and without the
-# longer search of --thorough, since a proof that needs that may be lost in another program.
+# this machine's cache. So they have to pass in a program that makes every call, and without a long
+# search, since a proof that needs one may be lost in another program.
 set -e
 package=$(pwd)
 folder=$(mktemp -d)
@@ -34,3 +34,7 @@ for call in $(sed -n 's/^pub fn \(Reconciliation\.\)\{0,1\}\([a-z_]*\).*/\2/p' "
 done
 
 stet prove --fresh --time-limit none
+if [ -e proofs ]; then
+  echo "these took a long search, so give them proof steps: $(ls proofs/found)"
+  exit 1
+fi

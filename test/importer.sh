@@ -33,7 +33,8 @@ for call in $(sed -n 's/^pub fn \(Reconciliation\.\)\{0,1\}\([a-z_]*\).*/\2/p' "
   grep -q "\.$call(" src/main.stet || { echo "the program doesn't call $call"; exit 1; }
 done
 
-stet prove --fresh --time-limit none
+# A release proves the claims, and then the guards in code that's given the importer's functions.
+stet release --fresh
 if [ -e proofs ]; then
   echo "these took a long search, so give them proof steps: $(ls proofs/found)"
   exit 1

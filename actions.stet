@@ -114,6 +114,9 @@ internal fn Actions.attempt(
 ) -> ActionFailure? {
   proved require position < @stored.size and @stored[position].name == name and row < findings.size
 
-  @stored[position].run(findings[row].asset, findings[row].status) catch failure { return failure }
+  // An importer's release wants an index here proved without the claims, and so would refuse one.
+  action = @stored.get(position) else panic("every caller is proved to give an action's position")
+  finding = findings.get(row) else panic("every caller is proved to give a finding's row")
+  action.run(finding.asset, finding.status) catch failure { return failure }
   none
 }

@@ -51,13 +51,6 @@ pub unique type Reconciliation {
   claim has_distinct_tags(@survey.register())
   claim every row, finding in @findings { @survey.tags_of(row).last() == finding.asset.tag }
 
-  // No tag, present or earlier, belongs to two assets, so one read never clears two.
-  claim every j in 0..@findings.size {
-    every i in 0..j {
-      every tag in @survey.tags_of(i) { not @survey.tags_of(j).has(tag) }
-    }
-  }
-
   // An asset is missing exactly when its room was covered and none of its tags was read.
   claim every row, finding in @findings {
     (finding.status == :missing)
@@ -74,8 +67,8 @@ pub unique type Reconciliation {
   claim every pub method except [add_sweeps, retag] { identical(@survey, old @survey) }
   claim every pub method except [add_sweeps, retag] { @findings == old @findings }
 
-  // The harm: nobody is chased for an asset that a reader saw, whatever is done to its tag.
-  // `retag` claims the same, unless it's undoing that asset's retags.
+  // The harm: nobody is chased for an asset that a reader saw. `retag` claims the same, unless it's
+  // undoing that asset's retags.
   claim every pub method except [retag] {
     every row, finding in @findings {
       if (old self).was_seen(row) { @was_seen(row) and finding.status != :missing }

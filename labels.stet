@@ -6,6 +6,14 @@ data Place { row: Size, index: Size }
 
 // Each row has its earlier tags, oldest first, and then its present one.
 pub type Labels { pub readonly by_row: List<List<Text>>, places: Map<Text, Place> }
+  // No tag, present or earlier, belongs to two assets, so one read never clears two.
+  claim every j in 0..@by_row.size {
+    every i in 0..j {
+      every tag in @by_row[i] { not @by_row[j].has(tag) }
+    }
+  }
+
+  // `places` has just those tags, each with where it is.
   claim every tag: Text {
     if @places.get(tag) is some(place) {
       place.row < @by_row.size

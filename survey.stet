@@ -367,7 +367,6 @@ fn Survey.mark_turned_up(self, sweep: Sweep, findings: [Finding], edit rows: Bit
 
   rooms = Set.of(sweep.rooms)
   for at, tag in sweep.tags {
-    invariant @only_gains(rows, old rows)
     invariant every other, finding in findings {
       if (any read_tag in sweep.tags[..at] { @tags_of(other).has(read_tag) })
           and turns_up(finding, @tags_of(other), sweep) {

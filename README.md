@@ -49,12 +49,12 @@ demo/main.stet is a longer example, with every status and an action that fails.
 | `reconcile(register, sweeps)` | Merges the sweeps. It fails with `DuplicateTag` if two assets have one tag. |
 | `.findings` | Each asset with its status, in the register's order. |
 | `.assets(status)` | The assets that have one status. |
-| `.sweeps_that_read(tag)` | The sweeps that read a registered asset's present tag, whose rooms are where to look for it. |
-| `.unknown_tags()` | The tags that were read but aren't in the register. |
+| `.sweeps_that_read(tag)` | The sweeps that read the asset whose present tag this is, under any of its tags. Their rooms are where to look for it. |
+| `.unknown_tags()` | The tags that were read but are no asset's present or earlier tag. |
 | `.fire(actions => …)` | Tries the actions that you add, in order, for each missing asset that hasn't had them. |
 | `.rooms_to_walk()` | Each room that has missing or unchecked assets, with those assets. The room with the most comes first, and ties go to the one that the register names first. |
 | `.add_sweeps(sweeps)` | Adds follow-up sweeps. It returns each asset whose status changed, with its `old_status` and `new_status`, in the register's order. |
-| `.retag(tag, new_tag)` | Gives an asset a new tag. It returns the asset's change of status, or none. It fails with `NoSuchAsset` or `TagInUse`. |
+| `.retag(tag, new_tag)` | Gives an asset a new tag, or undoes its retags back to an earlier one. It returns the asset's change of status, or none. It fails with `NoSuchAsset` or `TagInUse`. |
 | `.withdraw(withdrawals => …)` | Tries the withdrawals that you add, in order, for each asset that had their actions and is no longer missing. |
 
 Tags and rooms are compared exactly, so give them the same case and spacing in the register and the sweeps.
@@ -127,7 +127,7 @@ close the ticket for scope, which is found
 open a ticket for drill
 ```
 
-After `add_sweeps`, every answer is the one that reconciling all the sweeps at once would give, apart from the one case under Replacing a label. It runs no action, can't fail, and forgets nothing that was tried, so the pump gets no second ticket. `fire` then serves the assets that are missing now.
+After `add_sweeps`, every answer is the one that reconciling all the sweeps at once would give, counting a read of an asset's earlier tag as one of its present tag. It runs no action, can't fail, and forgets nothing that was tried, so the pump gets no second ticket. `fire` then serves the assets that are missing now.
 
 Add a withdrawal under the name of the action that it undoes. It's *due* for an asset that's no longer missing, if that action was tried for it and the withdrawal hasn't been. An action that failed or was cut off counts as tried, so expect to be asked to close a ticket that was never opened. A name that was never fired isn't an error, and nothing is due for it.
 
@@ -163,34 +163,46 @@ N1: missing to found
 close the ticket for N1
 ```
 
-The asset keeps its place, its room, its custodian and all that was tried for it. From then on, actions and withdrawals are given the new tag, so if you file tickets by tag, refile them as you retag. Every read of the new tag counts, from before the retag or after. The old tag leaves the register, so it's an unknown tag if any sweep read it. A retag runs no action or withdrawal.
+The asset keeps its place, its room, its custodian and all that was tried for it. From then on, actions and withdrawals are given the new tag, so if you file tickets by tag, refile them as you retag. A retag runs no action or withdrawal.
 
-It fails with `NoSuchAsset` if no asset has the present tag, or else with `TagInUse` if another has the new one. Each has the `tag` at fault, and changes nothing. Giving an asset the tag that it has succeeds, and changes nothing either.
+**An asset keeps its earlier tags.** A read of any of them counts as a read of its present tag does, whether the sweep was added before the retag or after. Its readers are the sweeps that read any of its tags, once each, in the order that they were given. An earlier tag isn't unknown, but an asset is reported, retagged and asked about by its present tag alone.
 
-**An asset that was read never becomes missing.** If no sweep has read its new tag yet, its status goes by the reads that it had before the retag, though it has no readers. Once the new tag is read, only that counts, so a found asset can become misplaced. This also means that a mistaken retag can't be undone: giving the asset its old tag back won't make it missing again.
+`retag` fails with `NoSuchAsset` if no asset has the present tag, or else with `TagInUse` if the new one is another asset's, present or earlier. Each has the `tag` at fault, and changes nothing. Giving an asset the tag that it has succeeds, and changes nothing either.
 
-That protects only the reads that were added before the retag. So add any sweep that may have read the old label first, or the asset can be reported missing.
+**To undo a mistaken retag, give the asset its earlier tag back.** That undoes every retag that it has had since. The undone tags were never really its own, so they're free again, and unknown if a sweep read them. Its status goes by the tags that remain, so it can be missing again, and `retag` returns that change. An undo runs nothing, and forgets nothing that was fired or withdrawn.
+
+These rules have three limits:
+- Going back to an earlier tag always means an undo. If an asset really does get an old label back, the reads of the labels in between stop counting for it.
+- Two assets can't swap tags, even by way of a spare one, since each keeps the tag that it had.
+- A withdrawn ticket isn't opened again, even if an undo makes its asset missing again. So look for `:missing` in the change that `retag` returns, and follow that up yourself.
 
 ### Limits
 "At most once" is for one `Reconciliation`, which lives in memory and can't be copied. Calling `reconcile` again, as after a restart, makes a new one that fires afresh.
 
-A million assets and 20,000 sweeps take about 2 s and 650 MB in an optimized build (bench/large.stet). Adding 1,000 sweeps of 25 tags to a million assets, one by one, takes about 0.1 s in all (bench/follow_ups.stet). `rooms_to_walk` reads every asset each time, and `retag` looks through every sweep's tags, which takes about 1 ms for a million reads (bench/retags.stet). A development build, which `stet run` makes, checks a whole idmap each time that it grows. So its time is quadratic: under a second for 10,000 assets, and 10 to 20 s for 80,000.
+In an optimized build:
+- A million assets and 20,000 sweeps take about 2 s and 670 MB (bench/large.stet).
+- Adding 1,000 sweeps of 25 tags to a million assets, one by one, takes about 0.1 s in all (bench/follow_ups.stet). `rooms_to_walk` reads every asset each time.
+- Retagging 10,000 of a million assets, each read by three sweeps, takes about 10 ms in all (bench/relabeling.stet). A retag looks only at that asset's tags and their readers, so it takes about 1 µs there, and about 50 µs for a misplaced asset that 20,000 sweeps have read.
+- Retags don't slow down later sweeps. Adding 20,000 that each read 100 retagged assets takes about 0.1 s in all (bench/corridor.stet).
+
+A development build, which `stet run` makes, checks a whole idmap each time that it grows. So its time is quadratic: under a second for 10,000 assets, and about 5 s for 80,000.
 
 ## What's proved
 These are about one `Reconciliation`. A new one, as after a restart, knows nothing of what was fired, or of which tags an asset used to have. For actions and withdrawals, what's proved is which are tried, and when. That trying one calls your function is only tested.
 
 - A register is refused exactly when it has a tag twice, and the refusal names such a tag. Otherwise each asset is reported once, in the register's order, with the status in the table under Using it.
 - `assets(status)` has just the assets with that status, in the register's order.
-- `sweeps_that_read` has just the sweeps that read a registered asset's present tag, whatever its status. `unknown_tags` has just the tags that some sweep read and the register lacks, once each.
+- `sweeps_that_read` has just the sweeps that read any tag of the asset with that present tag, whatever its status, and none for any other tag. `unknown_tags` has just the tags that some sweep read and that are no asset's present or earlier tag, once each.
 - `rooms_to_walk` has just the rooms with missing or unchecked assets, once each, with those assets in the register's order. They're ordered by how many they have, and then by their first row in the register.
-- Adding sweeps later gives the same answers as giving them all to `reconcile`, except for the status of a retagged asset, which is covered below. Firing and withdrawing change none of the answers.
+- The statuses, readers, unknown tags and rooms to walk go only by the register, each asset's tags and the sweeps. So it doesn't matter how the sweeps are split among calls, or whether they're added before a retag or after. Firing and withdrawing change none of the answers.
 - `add_sweeps` returns just the assets whose status differs, once each, in the register's order, with the old and new status. It never makes a found or misplaced asset missing or unchecked.
-- No two assets ever have one tag. A retag is refused exactly when no asset has the present tag, or else another has the new one, and the refusal says which and names that tag. One that's refused, or gives an asset its own tag, changes nothing at all.
+- No tag, present or earlier, belongs to two assets at once. A retag is refused exactly when no asset has the present tag, or else the new one is another's, present or earlier, and the refusal says which and names that tag. One that's refused, or gives an asset its own tag, changes nothing at all.
 - Any other retag gives the asset its new tag, and keeps its place, room and custodian. It changes no other asset or its status, and returns a change exactly when this one's status differs.
-- A retagged asset's status goes by its new tag, once any sweep has read that. Until then, it goes by the reads that it had before the retag.
-- An asset that a sweep read is never missing, provided that it still had that tag when the sweep was added. A sweep that read only its old tag, and is added after the retag, doesn't count for it.
+- The asset keeps its earlier tags, unless it's given one of them. Then it loses just those that came after. Nothing else changes an asset's tags.
+- An asset's status is the one in the table, counting the reads of all its tags. So it's missing exactly when its room was covered and no sweep read its present tag or an earlier one.
+- An asset that a sweep read can become missing only by an undo of its own retags.
 - Adding sweeps and retagging run no action or withdrawal, and forget none that was tried.
-- An action is tried only for assets that are missing at that moment, and never twice for one, whatever calls are made, sweeps are added and tags are changed.
+- An action is tried only for assets that are missing at that moment, and never twice for one, whatever calls are made, sweeps are added and tags are changed or undone.
 - A withdrawal is tried only for a found or misplaced asset that its action was tried for, and never twice for one.
 - An action or withdrawal counts as tried only for the assets that it started for, so a cancel loses none that hadn't started. They're tried only inside `fire` and `withdraw`.
 
@@ -216,9 +228,11 @@ These hold for `withdraw` and its withdrawals as they do for `fire`:
 - That the actions and withdrawals that you add are the ones that `fire` and `withdraw` go through. Also that an attempt calls its function once, with the asset and for a withdrawal its status, and reports its failure under the right tag and name. That's tested against a plain list of attempts, with cancels, and when calls and replies are lost.
 - That a deadline, or a cancel from another task, is noticed, and not before it happens, even if no action waits.
 - That `as_cleanup` and `tasks.uncanceled` let an action finish past a deadline.
-- The order of `sweeps_that_read` and `unknown_tags`, and that a sweep is listed once each time it was given. Both are compared with a plain search, and after adding sweeps or retagging, with reconciling them all at once.
+- The order of `sweeps_that_read` and `unknown_tags`, and that a sweep is listed once each time it was given. Both are compared with a plain search, and after adding sweeps or retagging, with reconciling them all at once. A sweep that read two of an asset's tags is listed once.
 - The text of the failures.
-- That a million assets get the right answers, and that adding small sweeps to them is quick.
+- That a million assets get the right answers, and that small sweeps and retags stay quick as an audit grows (bench/growth.stet).
+- That a program which imports the package can be proved and released. It has to prove some of the package's claims again, without proofs/found/. test/importer.sh tries one that makes every call. slow/readme.sh, which `stet test` doesn't run, releases the three programs above and checks what they print.
 
 ## What's checked at run time
-- That an asset is linked to its room, as its status is worked out. This is the package's only `panic`, and every asset is proved to have that link.
+- That an asset is linked to its room, as its status is worked out. Every asset is proved to have that link.
+- That an attempt's action and asset exist. That's proved of every call too. These are the package's only calls of `panic`.

@@ -1,135 +1,100 @@
-// What `fire` tries, for any number of actions. These actions note each attempt without waiting, so
-// one that's made after a cancel shows up too.
+// What `fire` tries, for any number of actions.
 
 import assetsweep {
   ActionFailure, Asset, DuplicateAction, Reconciliation, Sweep, Unfinished, reconcile,
 }
 import sim
 import tasks
-
-shared type Journal { entries: List<Text> = [] }
-
-fn Journal.note(edit self, entry: Str) { @entries.push(entry) }
-fn Journal.all(self) -> List<Text> { @entries }
-
-shared port Attempts = Journal { note, all }
+import ./helpers/journal { Attempts, Behavior, Journal, Outcome, attempt, fire, outcome_of }
 
 with Attempts = Journal {}
-
-// An action that stalls waits until its task is canceled, and then fails.
-type Behavior = works | breaks | stalls
-
-data Problem { reason: Text }
-
-Problem is Shown {
-  fn text(self) -> Text { @reason }
-}
-
-fn attempt(name: Str, asset: Asset, behavior: Behavior) {
-  Attempts.note("{name} {asset.tag}")
-  match behavior {
-    :works => {}
-    :breaks => fail Problem { reason: "breaks" }
-    :stalls => if tasks.sleep(1h) is not :woke { fail Problem { reason: "stalls" } }
-  }
-}
 
 fn all_missing(tags: [Text]) -> Reconciliation {
   register = tags.map(tag => Asset { tag, room: "lab" })
   reconcile(register, [Sweep { name: "lab", rooms: ["lab"], tags: [] }])
 }
 
-// Fires an action for each behavior. They're named a0, a1 and so on.
-fn fire(edit reconciliation: Reconciliation, behaviors: List<Behavior>) {
-  reconciliation.fire(actions => {
-    for i, behavior in behaviors {
-      name = "a{i}"
-      actions.add(name, asset => attempt(name, asset, behavior))
-    }
-  })
-}
-
-// Fires, and returns the failure if there was one.
-fn outcome_of(edit reconciliation: Reconciliation, behaviors: List<Behavior>) -> Unfinished? {
-  fire(edit reconciliation, behaviors) catch Unfinished(unfinished) { return unfinished }
-  none
-}
+fn numbered_names(count: Size) -> List<Text> { List.filled_by(count, i => "a{i}") }
 
 test "every action runs, however many there are" {
-  count = each(1, 2, 3, 300)
+  names = numbered_names(each(1, 2, 3, 300))
   var reconciliation = all_missing(["scope", "drill"])
-  fire(edit reconciliation, List.filled(count, :works))
-  expect Attempts.all()
-    == List.filled_by(count, i => "a{i} scope") + List.filled_by(count, i => "a{i} drill")
+  expect fire(edit reconciliation, names)
+    == names.map(name => "{name} scope") + names.map(name => "{name} drill")
 }
 
 test "every failure is reported, however many there are" {
   tags = List.filled_by(300, i => "tag {i}")
+  names = numbered_names(5)
   var reconciliation = all_missing(tags)
   failures = tags.flat_map(tag => {
-    List.filled_by(5, i => ActionFailure { tag, action: "a{i}", reason: "breaks" })
+    names.map(action => ActionFailure { tag, action, reason: "breaks" })
   })
 
-  outcome = outcome_of(edit reconciliation, List.filled(5, :breaks))
-  expect outcome == Unfinished { failures, waiting: 0 }
+  outcome = outcome_of(() => _ = fire(edit reconciliation, names, breaks: names))
+  expect outcome == :unfinished(Unfinished { failures, waiting: 0 })
 }
 
 type Cause = deadline | other_task
 
+// Makes a call, and cancels it once this long has passed.
+fn cut_off(cause: Cause, time: Duration, call: fn() fails Unfinished | DuplicateAction) -> Outcome {
+  match cause {
+    :deadline => tasks.limit_waits(time, () => outcome_of(call))
+    :other_task => tasks.cancel_when(() => outcome_of(call), () => _ = tasks.sleep(time))
+  }
+}
+
 test "a cancel in the middle of an asset's actions keeps the rest for the next call" {
   var reconciliation = all_missing(["scope", "drill"])
   behaviors: List<Behavior> = [:breaks, :stalls, :works, :stalls, :breaks]
-  outcome = match each(Cause.all) {
-    :deadline => tasks.limit_waits(1m, () => outcome_of(edit reconciliation, behaviors))
-    :other_task =>
-      tasks.cancel_when(() => outcome_of(edit reconciliation, behaviors), () => _ = tasks.sleep(1m))
-  }
+  outcome = cut_off(each(Cause.all), 1m, () => reconciliation.fire(actions => {
+    for i, behavior in behaviors {
+      actions.add("a{i}", asset => attempt("a{i} {asset.tag}", behavior))
+    }
+  }))
 
   failures = [
     ActionFailure { tag: "scope", action: "a0", reason: "breaks" },
     ActionFailure { tag: "scope", action: "a1", reason: "stalls" },
   ]
 
-  expect outcome == Unfinished { failures, waiting: 2 }
-  expect Attempts.all() == ["a0 scope", "a1 scope"]
+  expect outcome == :unfinished(Unfinished { failures, waiting: 2 })
+  expect Attempts.drain() == ["a0 scope", "a1 scope"]
 
-  fire(edit reconciliation, List.filled(5, :works))
-  expect Attempts.all()
-    == List.filled_by(5, i => "a{i} scope") + List.filled_by(5, i => "a{i} drill")
+  names = numbered_names(5)
+  expect fire(edit reconciliation, names)
+    == names[2..].map(name => "{name} scope") + names.map(name => "{name} drill")
 }
 
 test "a cancel from another task is noticed even if no action waits" {
-  count = 500
-  var reconciliation = all_missing(List.filled_by(count, i => "tag {i}"))
-  outcome =
-    tasks.cancel_when(() => outcome_of(edit reconciliation, [:works]), () => _ = tasks.sleep(0s))
+  tags = List.filled_by(500, i => "tag {i}")
+  var reconciliation = all_missing(tags)
+  outcome = cut_off(:other_task, 0s, () => _ = fire(edit reconciliation))
 
-  served = Attempts.all().size
-  expect served < count
-  expect outcome == Unfinished { failures: [], waiting: count - served }
+  served = Attempts.drain()
+  expect served.size < tags.size
+  expect outcome == :unfinished(Unfinished { failures: [], waiting: tags.size - served.size })
 
   // The next call serves just the rest.
-  fire(edit reconciliation, [:works])
-  expect Attempts.all() == List.filled_by(count, i => "a0 tag {i}")
+  expect served + fire(edit reconciliation) == tags.map(tag => "ticket {tag}")
 }
 
 test "a cancel from another task is noticed between one asset's actions, even if none waits" {
-  behaviors: List<Behavior> = List.filled(500, :works)
+  names = numbered_names(500)
   var reconciliation = all_missing(["scope"])
-  outcome =
-    tasks.cancel_when(() => outcome_of(edit reconciliation, behaviors), () => _ = tasks.sleep(0s))
+  outcome = cut_off(:other_task, 0s, () => _ = fire(edit reconciliation, names))
 
-  expect Attempts.all().size < behaviors.size
-  expect outcome == Unfinished { failures: [], waiting: 1 }
-
-  fire(edit reconciliation, behaviors)
-  expect Attempts.all() == List.filled_by(behaviors.size, i => "a{i} scope")
+  served = Attempts.drain()
+  expect served.size < names.size
+  expect outcome == :unfinished(Unfinished { failures: [], waiting: 1 })
+  expect served + fire(edit reconciliation, names) == names.map(name => "{name} scope")
 }
 
 test "a deadline that's close but hasn't passed stops nothing" {
   var reconciliation = all_missing(["scope", "drill"])
-  tasks.limit_waits(1ms, () => fire(edit reconciliation, [:works]))
-  expect Attempts.all() == ["a0 scope", "a0 drill"]
+  tried = tasks.limit_waits(1ms, () => fire(edit reconciliation))
+  expect tried == ["ticket scope", "ticket drill"]
 }
 
 test "two actions with the same name are refused" {
@@ -145,9 +110,8 @@ test "two actions with the same name are refused" {
 
 test "a call that adds no actions uses up nothing" {
   var reconciliation = all_missing(["scope", "drill"])
-  fire(edit reconciliation, [])
-  fire(edit reconciliation, [:works])
-  expect Attempts.all() == ["a0 scope", "a0 drill"]
+  expect fire(edit reconciliation, []).is_empty()
+  expect fire(edit reconciliation) == ["ticket scope", "ticket drill"]
 }
 
 test "an action's panic isn't caught" {
@@ -179,24 +143,15 @@ type Plans = List<Planned> where it.size <= 6
 // Unless it may repeat a name, only the first action with each is added.
 data Call { plans: Plans, is_late: Bool, may_repeat: Bool }
 
-type Outcome = succeeded | unfinished(Unfinished) | refused(Text)
-
-fn make_call(edit reconciliation: Reconciliation, plans: List<Planned>, is_late: Bool) -> Outcome {
+fn make_call(edit reconciliation: Reconciliation, plans: List<Planned>, is_late: Bool) {
   tasks.limit_waits(if is_late { 0s } else { 1m }, () => reconciliation.fire(actions => {
     for plan in plans {
       actions.add(plan.name(), asset => {
         number = asset.tag.to_int() else panic("the tags are numbers")
-        attempt(plan.name(), asset, plan.behaviors[number])
+        attempt("{plan.name()} {asset.tag}", plan.behaviors[number])
       })
     }
-  })) catch problem {
-    return match problem {
-      Unfinished(unfinished) => :unfinished(unfinished)
-      DuplicateAction(duplicate) => :refused(duplicate.name)
-    }
-  }
-
-  :succeeded
+  }))
 }
 
 // The rules, as plainly as they can be put. `tried` has every attempt so far.
@@ -237,7 +192,7 @@ test "any series of calls agrees with a plain list of attempts" (
     }
 
     expected = model_call(edit tried, tags, plans, call.is_late)
-    expect make_call(edit reconciliation, plans, call.is_late) == expected
+    expect outcome_of(() => make_call(edit reconciliation, plans, call.is_late)) == expected
     expect Attempts.all() == tried
   }
 }

@@ -2,21 +2,13 @@
 
 import assetsweep { ActionFailure, Asset, Sweep, Unfinished, reconcile }
 import tasks
+import ./helpers/journal { Attempts, Journal, Problem }
 
-shared type Journal { entries: List<Text> = [] }
-
-fn Journal.note(edit self, entry: Str) { @entries.push(entry) }
-fn Journal.all(self) -> List<Text> { @entries }
-
-shared port Started = Journal { note, all }
-
-with Started = Journal {}
-
-data CutOff {}
+with Attempts = Journal {}
 
 fn work(name: Str, asset: Asset, time: Duration) {
-  Started.note("{name} {asset.tag}")
-  if tasks.sleep(time) is not :woke { fail CutOff {} }
+  Attempts.note("{name} {asset.tag}")
+  if tasks.sleep(time) is not :woke { fail Problem { reason: "cut off" } }
 }
 
 // What the caller wraps an action in.
@@ -47,7 +39,7 @@ fn fire_all(count: Size, wrapper: Wrapper, ticket_time: Duration) -> List<List<A
     }
   }
 
-  expect Started.all()
+  expect Attempts.all()
     == List.filled_by(count, i => ["ticket {i}", "notice {i}"]).flat_map(pair => pair)
   failures
 }

@@ -4,15 +4,7 @@ import assetsweep {
   ActionFailure, Asset, DuplicateAction, Reconciliation, Sweep, Unfinished, reconcile,
 }
 import tasks
-
-shared type Journal { entries: List<Text> = [] }
-
-fn Journal.note(edit self, entry: Str) { @entries.push(entry) }
-
-// Returns what's been tried since it was last asked.
-fn Journal.drain(edit self) -> List<Text> { replace(edit @entries, []) }
-
-shared port Attempts = Journal { note, drain }
+import ./helpers/journal { Attempts, Journal, both, fire, withdraw }
 
 with Attempts = Journal {}
 
@@ -20,8 +12,6 @@ const morning = Sweep { name: "morning", rooms: ["lab"], tags: ["kettle"] }
 const hall = Sweep { name: "hall", rooms: ["corridor"], tags: ["saw"] }
 const noon = Sweep { name: "noon", rooms: ["shop"], tags: ["lathe", "pump", "X9"] }
 const evening = Sweep { name: "evening", rooms: ["lab"], tags: ["pump", "scope"] }
-
-const both: List<Text> = ["ticket", "notice"]
 
 // The scope and the pump are missing, the kettle is found, and the rest are unchecked.
 fn audit() -> Reconciliation {
@@ -54,39 +44,6 @@ fn readers(reconciliation: Reconciliation, tag: Str) -> List<Text> {
   reconciliation.sweeps_that_read(tag).map(sweep => sweep.name)
 }
 
-data Problem {}
-
-// Every attempt works but the one that `breaks`, and the one that `stalls` until a deadline cuts it
-// off.
-fn attempt(entry: Str, stalls: Text?, breaks: Text? = none) {
-  Attempts.note(entry)
-  if entry == breaks { fail Problem {} }
-  if entry == stalls and tasks.sleep(1h) is not :woke { fail Problem {} }
-}
-
-fn fire(edit reconciliation: Reconciliation, names: List<Text>, stalls: Text? = none) {
-  tasks.limit_waits(10s, () => reconciliation.fire(actions => {
-    for name in names {
-      actions.add(name, asset => attempt("{name} {asset.tag}", stalls))
-    }
-  }))
-}
-
-fn withdraw(
-  edit reconciliation: Reconciliation,
-  names: List<Text>,
-  stalls: Text? = none,
-  breaks: Text? = none,
-) {
-  tasks.limit_waits(10s, () => reconciliation.withdraw(withdrawals => {
-    for name in names {
-      withdrawals.add(name, (asset, status) => {
-        attempt("undo {name} {asset.tag} {status.name}", stalls, breaks)
-      })
-    }
-  }))
-}
-
 test "sweeps that tell nothing new change no status, but still count as readers" {
   var reconciliation = audit()
   expect rooms(reconciliation) == ["shop: drill lathe saw", "lab: scope pump", "store: fan"]
@@ -97,8 +54,7 @@ test "sweeps that tell nothing new change no status, but still count as readers"
 
 test "each round fires for the assets that are missing by then, and withdraws for the rest" {
   var reconciliation = audit()
-  fire(edit reconciliation, ["ticket"])
-  expect Attempts.drain() == ["ticket scope", "ticket pump"]
+  expect fire(edit reconciliation, ["ticket"]) == ["ticket scope", "ticket pump"]
 
   expect add(edit reconciliation, [noon]) == [
     "drill: unchecked to missing",
@@ -112,23 +68,19 @@ test "each round fires for the assets that are missing by then, and withdraws fo
   expect readers(reconciliation, "pump") == ["noon"]
   expect rooms(reconciliation) == ["lab: scope", "shop: drill", "store: fan"]
 
-  fire(edit reconciliation, both)
-  expect Attempts.drain() == ["notice scope", "ticket drill", "notice drill"]
+  expect fire(edit reconciliation, both) == ["notice scope", "ticket drill", "notice drill"]
 
-  withdraw(edit reconciliation, both)
-  expect Attempts.drain() == ["undo ticket pump misplaced"]
+  expect withdraw(edit reconciliation, both) == ["undo ticket pump misplaced"]
 
-  withdraw(edit reconciliation, both)
-  expect Attempts.drain().is_empty()
+  expect withdraw(edit reconciliation, both).is_empty()
 
   expect add(edit reconciliation, [evening])
     == ["scope: missing to found", "pump: misplaced to found"]
 
-  withdraw(edit reconciliation, ["notice", "ticket"])
-  expect Attempts.drain() == ["undo notice scope found", "undo ticket scope found"]
+  expect withdraw(edit reconciliation, ["notice", "ticket"])
+    == ["undo notice scope found", "undo ticket scope found"]
 
-  fire(edit reconciliation, ["ticket", "notice", "log"])
-  expect Attempts.drain() == ["log drill"]
+  expect fire(edit reconciliation, ["ticket", "notice", "log"]) == ["log drill"]
   expect rooms(reconciliation) == ["shop: drill", "store: fan"]
 }
 
@@ -144,17 +96,14 @@ test "a status that an asset only passes through in one call isn't reported" {
     expect add(edit reconciliation, [dock]) == ["fan: missing to misplaced"]
   }
 
-  fire(edit reconciliation, ["ticket"])
-  expect Attempts.drain() == ["ticket scope", "ticket pump"]
+  expect fire(edit reconciliation, ["ticket"]) == ["ticket scope", "ticket pump"]
 
-  withdraw(edit reconciliation, ["ticket"])
-  expect Attempts.drain().is_empty()
+  expect withdraw(edit reconciliation, ["ticket"]).is_empty()
 }
 
 test "an asset that becomes missing gets its actions, wherever it stands in the register" {
   var reconciliation = audit()
-  fire(edit reconciliation, ["ticket"])
-  expect Attempts.drain() == ["ticket scope", "ticket pump"]
+  expect fire(edit reconciliation, ["ticket"]) == ["ticket scope", "ticket pump"]
 
   expect add(edit reconciliation, [Sweep { name: "back", rooms: ["store", "shop"], tags: [] }]) == [
     "drill: unchecked to missing",
@@ -165,20 +114,19 @@ test "an asset that becomes missing gets its actions, wherever it stands in the 
 
   expect rooms(reconciliation) == ["lab: scope pump", "shop: drill lathe", "store: fan"]
 
-  expect fire(edit reconciliation, ["ticket"], stalls: "ticket lathe") fails Unfinished {
+  expect fire(edit reconciliation, ["ticket"], stalls: ["ticket lathe"]) fails Unfinished {
     failures: [ActionFailure { tag: "lathe", action: "ticket", .. }],
     waiting: 1,
   }
 
   expect Attempts.drain() == ["ticket drill", "ticket lathe"]
 
-  fire(edit reconciliation, ["ticket"])
-  expect Attempts.drain() == ["ticket fan"]
+  expect fire(edit reconciliation, ["ticket"]) == ["ticket fan"]
 }
 
 test "an asset that turns up gets no more actions, and one that was cut off is withdrawn" {
   var reconciliation = audit()
-  expect fire(edit reconciliation, both, stalls: "ticket scope") fails Unfinished {
+  expect fire(edit reconciliation, both, stalls: ["ticket scope"]) fails Unfinished {
     failures: [ActionFailure { tag: "scope", action: "ticket", .. }],
     waiting: 2,
   }
@@ -186,44 +134,39 @@ test "an asset that turns up gets no more actions, and one that was cut off is w
   expect Attempts.drain() == ["ticket scope"]
 
   _ = add(edit reconciliation, [evening])
-  fire(edit reconciliation, both)
-  expect Attempts.drain().is_empty()
+  expect fire(edit reconciliation, both).is_empty()
 
-  withdraw(edit reconciliation, both)
-  expect Attempts.drain() == ["undo ticket scope found"]
+  expect withdraw(edit reconciliation, both) == ["undo ticket scope found"]
 }
 
 test "a withdrawal that fails or is cut off isn't retried, and holds up no other" {
   var reconciliation = audit()
-  fire(edit reconciliation, both)
+  expect fire(edit reconciliation, both).size == 4
   _ = add(edit reconciliation, [evening])
-  expect Attempts.drain().size == 4
 
-  expect withdraw(edit reconciliation, both, stalls: "undo ticket scope found") fails Unfinished {
-    failures: [ActionFailure { tag: "scope", action: "ticket", reason: "Problem" }],
+  expect withdraw(edit reconciliation, both, stalls: ["undo ticket scope found"]) fails Unfinished {
+    failures: [ActionFailure { tag: "scope", action: "ticket", reason: "stalls" }],
     waiting: 2,
   }
 
   expect Attempts.drain() == ["undo ticket scope found"]
 
-  expect withdraw(edit reconciliation, both, breaks: "undo notice scope found") fails Unfinished {
-    failures: [ActionFailure { tag: "scope", action: "notice", reason: "Problem" }],
+  expect withdraw(edit reconciliation, both, breaks: ["undo notice scope found"]) fails Unfinished {
+    failures: [ActionFailure { tag: "scope", action: "notice", reason: "breaks" }],
     waiting: 0,
   }
 
   expect Attempts.drain()
     == ["undo notice scope found", "undo ticket pump found", "undo notice pump found"]
 
-  withdraw(edit reconciliation, both)
-  expect Attempts.drain().is_empty()
+  expect withdraw(edit reconciliation, both).is_empty()
 }
 
 test "a withdrawal isn't used up while its asset is missing, by a refusal, or past a deadline" {
   var reconciliation = audit()
-  fire(edit reconciliation, ["ticket"])
-  expect Attempts.drain().size == 2
+  expect fire(edit reconciliation, ["ticket"]).size == 2
 
-  withdraw(edit reconciliation, ["ticket"])
+  expect withdraw(edit reconciliation, ["ticket"]).is_empty()
   _ = add(edit reconciliation, [evening])
   expect withdraw(edit reconciliation, ["ticket", "ticket"]) fails DuplicateAction {
     name: "ticket",
@@ -231,12 +174,12 @@ test "a withdrawal isn't used up while its asset is missing, by a refusal, or pa
 
   tasks.limit_waits(1s, () => {
     _ = tasks.sleep(2s)
-    withdraw(edit reconciliation, ["Ticket"])
+    expect withdraw(edit reconciliation, ["Ticket"]).is_empty()
     expect withdraw(edit reconciliation, ["ticket"]) fails Unfinished { failures: [], waiting: 2 }
   })
 
   expect Attempts.drain().is_empty()
 
-  withdraw(edit reconciliation, ["ticket"])
-  expect Attempts.drain() == ["undo ticket scope found", "undo ticket pump found"]
+  expect withdraw(edit reconciliation, ["ticket"])
+    == ["undo ticket scope found", "undo ticket pump found"]
 }

@@ -4,15 +4,7 @@ import assetsweep {
   ActionFailure, Asset, Change, Finding, NoSuchAsset, Reconciliation, Status, Sweep, TagInUse,
   Unfinished, reconcile,
 }
-
-shared type Journal { entries: List<Text> = [] }
-
-fn Journal.note(edit self, entry: Str) { @entries.push(entry) }
-
-// Returns what's been tried since it was last asked.
-fn Journal.drain(edit self) -> List<Text> { replace(edit @entries, []) }
-
-shared port Attempts = Journal { note, drain }
+import ./helpers/journal { Attempts, Journal, Problem, fire, withdraw }
 
 with Attempts = Journal {}
 
@@ -69,41 +61,6 @@ fn readers(reconciliation: Reconciliation, tag: Str) -> List<Text> {
   reconciliation.sweeps_that_read(tag).map(sweep => sweep.name)
 }
 
-// Returns what was tried.
-fn fire_each(edit reconciliation: Reconciliation, names: List<Text>) -> List<Text> {
-  reconciliation.fire(actions => {
-    for name in names {
-      actions.add(name, asset => Attempts.note("{name} {asset.tag}"))
-    }
-  })
-
-  Attempts.drain()
-}
-
-fn withdraw_each(edit reconciliation: Reconciliation, names: List<Text>) -> List<Text> {
-  reconciliation.withdraw(withdrawals => {
-    for name in names {
-      withdrawals.add(name, (asset, status) => Attempts.note("{name} {asset.tag} {status.name}"))
-    }
-  })
-
-  Attempts.drain()
-}
-
-// Returns the tags that tickets were opened for.
-fn fire(edit reconciliation: Reconciliation) -> List<Text> {
-  reconciliation.fire(actions => actions.add("ticket", asset => Attempts.note(asset.tag)))
-  Attempts.drain()
-}
-
-fn withdraw(edit reconciliation: Reconciliation) -> List<Text> {
-  reconciliation.withdraw(withdrawals => {
-    withdrawals.add("ticket", (asset, status) => Attempts.note("{asset.tag} {status.name}"))
-  })
-
-  Attempts.drain()
-}
-
 test "a missing asset is found by a tag that was read before it was given it" {
   var reconciliation = audit()
   asset = Asset { tag: "N1", room: "lab", custodian: "ann" }
@@ -114,15 +71,15 @@ test "a missing asset is found by a tag that was read before it was given it" {
   expect readers(reconciliation, "scope").is_empty()
   expect reconciliation.unknown_tags() == ["N2"]
   expect rooms(reconciliation) == ["shop: drill lathe saw", "lab: pump", "store: fan"]
-  expect fire(edit reconciliation) == ["pump"]
+  expect fire(edit reconciliation) == ["ticket pump"]
 }
 
 test "a ticket that was opened under the old tag is withdrawn under the new one" {
   var reconciliation = audit()
-  expect fire(edit reconciliation) == ["scope", "pump"]
+  expect fire(edit reconciliation) == ["ticket scope", "ticket pump"]
   expect retag(edit reconciliation, "pump", "N2") == "N2: missing to misplaced"
   expect Attempts.drain().is_empty()
-  expect withdraw(edit reconciliation) == ["N2 misplaced"]
+  expect withdraw(edit reconciliation) == ["undo ticket N2 misplaced"]
   expect withdraw(edit reconciliation).is_empty()
 }
 
@@ -130,10 +87,10 @@ test "a missing asset stays missing until its new tag is read" {
   var reconciliation = audit()
   expect retag(edit reconciliation, "pump", "N3") is none
   expect tags(reconciliation, :missing) == ["scope", "N3"]
-  expect fire(edit reconciliation) == ["scope", "N3"]
+  expect fire(edit reconciliation) == ["ticket scope", "ticket N3"]
   expect walk(edit reconciliation, "lab", ["N3"]) == ["N3: missing to found"]
   expect reconciliation.unknown_tags() == ["N1", "N2"]
-  expect withdraw(edit reconciliation) == ["N3 found"]
+  expect withdraw(edit reconciliation) == ["undo ticket N3 found"]
 }
 
 test "an unchecked asset stays unchecked, and its new tag's reads count once its room is covered" {
@@ -161,7 +118,7 @@ test "a refusal changes nothing, and nor does giving an asset its own tag" {
     expect readers(reconciliation, tag) == readers(start, tag)
   }
 
-  expect fire(edit reconciliation) == ["scope", "pump"]
+  expect fire(edit reconciliation) == ["ticket scope", "ticket pump"]
 }
 
 test "an asset is retagged only by its latest tag, and tags are compared exactly" {
@@ -180,20 +137,18 @@ test "a refusal says which tag is at fault" {
   expect "{TagInUse { tag: "pump" }}" == "another asset has the tag pump"
 }
 
-data Problem {}
-
 test "tickets go with the asset, and not with its tag" {
   var reconciliation = audit()
   expect retag(edit reconciliation, "scope", "N4") is none
-  expect fire(edit reconciliation) == ["N4", "pump"]
+  expect fire(edit reconciliation) == ["ticket N4", "ticket pump"]
   expect retag(edit reconciliation, "N4", "scope") is none
   expect retag(edit reconciliation, "scope", "N3") is none
   expect retag(edit reconciliation, "fan", "N4") is none
   expect walk(edit reconciliation, "store", []) == ["N4: unchecked to missing"]
-  expect fire(edit reconciliation) == ["N4"]
+  expect fire(edit reconciliation) == ["ticket N4"]
 
   expect reconciliation.fire(actions => {
-    actions.add("notice", asset => if asset.custodian == "ann" { fail Problem {} })
+    actions.add("notice", asset => if asset.custodian == "ann" { fail Problem { reason: "away" } })
   }) fails Unfinished { failures: [ActionFailure { tag: "N3", .. }], waiting: 0 }
 }
 
@@ -212,7 +167,7 @@ test "an asset that was found isn't missing under a tag that no sweep has read" 
   expect tags(reconciliation, :found) == ["N4"]
   expect readers(reconciliation, "N4") == ["morning"]
   expect reconciliation.unknown_tags() == ["N1", "N2"]
-  expect fire(edit reconciliation) == ["scope", "pump"]
+  expect fire(edit reconciliation) == ["ticket scope", "ticket pump"]
 }
 
 test "an asset that was read while unchecked isn't missing once its room is covered" {
@@ -237,10 +192,10 @@ test "a found asset stays found if its new tag is read elsewhere, before the ret
 
 test "an asset that has turned up can still be withdrawn after another retag" {
   var reconciliation = audit()
-  expect fire(edit reconciliation) == ["scope", "pump"]
+  expect fire(edit reconciliation) == ["ticket scope", "ticket pump"]
   expect retag(edit reconciliation, "scope", "N1") == "N1: missing to found"
   expect retag(edit reconciliation, "N1", "N3") is none
-  expect withdraw(edit reconciliation) == ["N3 found"]
+  expect withdraw(edit reconciliation) == ["undo ticket N3 found"]
 }
 
 test "a tag that's undone and passed on takes its reads with it" {
@@ -268,7 +223,7 @@ test "a sweep that read the old label counts, whether it's added before the reta
   expect tags(reconciliation, :unchecked) == ["fan"]
   expect readers(reconciliation, "N3") == ["late"]
   expect reconciliation.unknown_tags() == ["N1", "N2"]
-  expect fire(edit reconciliation) == ["scope", "lathe", "pump"]
+  expect fire(edit reconciliation) == ["ticket scope", "ticket lathe", "ticket pump"]
 }
 
 test "an asset's readers are those of all its tags, once each and in order" {
@@ -294,28 +249,28 @@ test "an asset that was read under an earlier tag still says where to look for i
 
 test "correcting a mistaken retag leaves the lost asset missing, and its ticket open" {
   var reconciliation = audit()
-  expect fire(edit reconciliation) == ["scope", "pump"]
+  expect fire(edit reconciliation) == ["ticket scope", "ticket pump"]
   expect retag(edit reconciliation, "scope", "N1") == "N1: missing to found"
   expect retag(edit reconciliation, "N1", "scope") == "scope: found to missing"
   expect reconciliation.unknown_tags() == ["N1", "N2"]
   expect retag(edit reconciliation, "pump", "N1") == "N1: missing to found"
-  expect withdraw(edit reconciliation) == ["N1 found"]
+  expect withdraw(edit reconciliation) == ["undo ticket N1 found"]
   expect fire(edit reconciliation).is_empty()
   expect tags(reconciliation, :missing) == ["scope"]
 }
 
 test "an undo forgets nothing that was fired or withdrawn" {
   var reconciliation = audit()
-  expect fire(edit reconciliation) == ["scope", "pump"]
+  expect fire(edit reconciliation) == ["ticket scope", "ticket pump"]
   expect retag(edit reconciliation, "scope", "N1") == "N1: missing to found"
-  expect withdraw(edit reconciliation) == ["N1 found"]
+  expect withdraw(edit reconciliation) == ["undo ticket N1 found"]
   expect retag(edit reconciliation, "N1", "scope") == "scope: found to missing"
   expect Attempts.drain().is_empty()
   expect rooms(reconciliation) == ["shop: drill lathe saw", "lab: scope pump", "store: fan"]
-  expect fire_each(edit reconciliation, ["ticket", "notice"]) == ["notice scope", "notice pump"]
-  expect withdraw_each(edit reconciliation, ["notice"]).is_empty()
+  expect fire(edit reconciliation, ["ticket", "notice"]) == ["notice scope", "notice pump"]
+  expect withdraw(edit reconciliation, ["notice"]).is_empty()
   expect add(edit reconciliation, "evening", "lab", ["scope"]) == ["scope: missing to found"]
-  expect withdraw_each(edit reconciliation, ["ticket", "notice"]) == ["notice scope found"]
+  expect withdraw(edit reconciliation, ["ticket", "notice"]) == ["undo notice scope found"]
 }
 
 test "an earlier tag is in use, and an undone one is free" {

@@ -3,18 +3,12 @@
 // afresh.
 
 import assetsweep {
-  ActionFailure, Asset, Change, DuplicateAction, Finding, NoSuchAsset, Reconciliation, RoomToWalk,
-  Status, Sweep, TagInUse, Unfinished, reconcile,
+  ActionFailure, Asset, Change, Finding, NoSuchAsset, Reconciliation, RoomToWalk, Status, Sweep,
+  TagInUse, Unfinished, reconcile,
 }
 import sim
 import tasks
-
-shared type Journal { entries: List<Text> = [] }
-
-fn Journal.note(edit self, entry: Str) { @entries.push(entry) }
-fn Journal.all(self) -> List<Text> { @entries }
-
-shared port Attempts = Journal { note, all }
+import ./helpers/journal { Attempts, Behavior, Journal, Outcome, attempt, outcome_of }
 
 with Attempts = Journal {}
 
@@ -31,8 +25,6 @@ type Tags = List<Tag> where it.size <= 2
 data Walk { rooms: Rooms, tags: Tags }
 type Walks = List<Walk> where it.size <= 3
 
-// One that stalls waits until the call's deadline, and then fails.
-type Behavior = works | breaks | stalls
 data Plan { name: Name, behaviors: [Behavior; 6] }
 type Plans = List<Plan> where it.size <= 4
 
@@ -41,10 +33,7 @@ data Call { plans: Plans, is_late: Bool, may_repeat: Bool }
 
 type Kind = fire | withdraw
 type Step = add(Walks) | call(Kind, Call) | retag(Tag, Tag)
-type Outcome = succeeded | unfinished(Unfinished) | refused(Text)
 type Retagged = done(Change?) | no_such_asset(Text) | tag_in_use(Text)
-
-data Problem {}
 
 fn sweeps_of(walks: [Walk], first: Int) -> List<Sweep> {
   List.filled_by(walks.size, i => Sweep {
@@ -67,35 +56,23 @@ fn Plan.behavior(self, asset: Asset) -> Behavior {
   @behaviors[Int(Tag.from_name(asset.tag) else panic("the register's tags are Tags"))]
 }
 
-fn attempt(kind: Kind, plan: Plan, asset: Asset, status: Status) {
-  Attempts.note("{kind.name} {plan.name.name} {asset.tag} {status.name}")
-  match plan.behavior(asset) {
-    :works => {}
-    :breaks => fail Problem {}
-    :stalls => if tasks.sleep(1h) is not :woke { fail Problem {} }
-  }
+fn Plan.run(self, kind: Kind, asset: Asset, status: Status) {
+  attempt("{kind.name} {@name.name} {asset.tag} {status.name}", @behavior(asset))
 }
 
-fn make_call(edit reconciliation: Reconciliation, kind: Kind, call: Call) -> Outcome {
+fn make_call(edit reconciliation: Reconciliation, kind: Kind, call: Call) {
   tasks.limit_waits(if call.is_late { 0s } else { 1m }, () => match kind {
     :fire => reconciliation.fire(actions => {
       for plan in call.added() {
-        actions.add(plan.name.name, asset => attempt(:fire, plan, asset, :missing))
+        actions.add(plan.name.name, asset => plan.run(:fire, asset, :missing))
       }
     })
     :withdraw => reconciliation.withdraw(withdrawals => {
       for plan in call.added() {
-        withdrawals.add(plan.name.name, (asset, status) => attempt(:withdraw, plan, asset, status))
+        withdrawals.add(plan.name.name, (asset, status) => plan.run(:withdraw, asset, status))
       }
     })
-  }) catch problem {
-    return match problem {
-      Unfinished(unfinished) => :unfinished(unfinished)
-      DuplicateAction(duplicate) => :refused(duplicate.name)
-    }
-  }
-
-  :succeeded
+  })
 }
 
 fn retag(edit reconciliation: Reconciliation, tag: Str, new_tag: Str) -> Retagged {
@@ -214,7 +191,8 @@ fn Model.call(edit self, kind: Kind, call: Call) -> Outcome {
       @tried.push((kind, plan.name, @row(asset)))
       @journal.push("{kind.name} {plan.name.name} {asset.tag} {@status(asset).name}")
       if plan.behavior(asset) != :works {
-        failures.push(ActionFailure { tag: asset.tag, action: plan.name.name, reason: "Problem" })
+        reason = plan.behavior(asset).name
+        failures.push(ActionFailure { tag: asset.tag, action: plan.name.name, reason })
       }
 
       is_canceled = plan.behavior(asset) == :stalls
@@ -258,8 +236,8 @@ fn play(homes: [Home; 4], first: [Walk], steps: [Step]) {
         sweeps = sweeps_of(walks, model.sweeps.size)
         expect reconciliation.add_sweeps(sweeps) == model.add(sweeps)
       }
-      :call(kind, call) =>
-        expect make_call(edit reconciliation, kind, call) == model.call(kind, call)
+      :call(kind, call) => expect outcome_of(() => make_call(edit reconciliation, kind, call))
+        == model.call(kind, call)
       :retag(tag, new_tag) => expect retag(edit reconciliation, tag.name, new_tag.name)
         == model.retag(tag.name, new_tag.name)
     }

@@ -1,24 +1,18 @@
 // What `fire` tries, for any number of actions.
 
-import assetsweep {
-  ActionFailure, Asset, DuplicateAction, Reconciliation, Sweep, Unfinished, reconcile,
-}
+import assetsweep { ActionFailure, DuplicateAction, Reconciliation, Unfinished }
 import sim
 import tasks
+import ./helpers/audits { swept_lab }
 import ./helpers/journal { Attempts, Behavior, Journal, Outcome, attempt, fire, outcome_of }
 
 with Attempts = Journal {}
-
-fn all_missing(tags: [Text]) -> Reconciliation {
-  register = tags.map(tag => Asset { tag, room: "lab" })
-  reconcile(register, [Sweep { name: "lab", rooms: ["lab"], tags: [] }])
-}
 
 fn numbered_names(count: Size) -> List<Text> { List.filled_by(count, i => "a{i}") }
 
 test "every action runs, however many there are" {
   names = numbered_names(each(1, 2, 3, 300))
-  var reconciliation = all_missing(["scope", "drill"])
+  var reconciliation = swept_lab(["scope", "drill"])
   expect fire(edit reconciliation, names)
     == names.map(name => "{name} scope") + names.map(name => "{name} drill")
 }
@@ -26,7 +20,7 @@ test "every action runs, however many there are" {
 test "every failure is reported, however many there are" {
   tags = List.filled_by(300, i => "tag {i}")
   names = numbered_names(5)
-  var reconciliation = all_missing(tags)
+  var reconciliation = swept_lab(tags)
   failures = tags.flat_map(tag => {
     names.map(action => ActionFailure { tag, action, reason: "breaks" })
   })
@@ -46,7 +40,7 @@ fn cut_off(cause: Cause, time: Duration, call: fn() fails Unfinished | Duplicate
 }
 
 test "a cancel in the middle of an asset's actions keeps the rest for the next call" {
-  var reconciliation = all_missing(["scope", "drill"])
+  var reconciliation = swept_lab(["scope", "drill"])
   behaviors: List<Behavior> = [:breaks, :stalls, :works, :stalls, :breaks]
   outcome = cut_off(each(Cause.all), 1m, () => reconciliation.fire(actions => {
     for i, behavior in behaviors {
@@ -69,7 +63,7 @@ test "a cancel in the middle of an asset's actions keeps the rest for the next c
 
 test "a cancel from another task is noticed even if no action waits" {
   tags = List.filled_by(500, i => "tag {i}")
-  var reconciliation = all_missing(tags)
+  var reconciliation = swept_lab(tags)
   outcome = cut_off(:other_task, 0s, () => _ = fire(edit reconciliation))
 
   served = Attempts.drain()
@@ -82,7 +76,7 @@ test "a cancel from another task is noticed even if no action waits" {
 
 test "a cancel from another task is noticed between one asset's actions, even if none waits" {
   names = numbered_names(500)
-  var reconciliation = all_missing(["scope"])
+  var reconciliation = swept_lab(["scope"])
   outcome = cut_off(:other_task, 0s, () => _ = fire(edit reconciliation, names))
 
   served = Attempts.drain()
@@ -92,13 +86,13 @@ test "a cancel from another task is noticed between one asset's actions, even if
 }
 
 test "a deadline that's close but hasn't passed stops nothing" {
-  var reconciliation = all_missing(["scope", "drill"])
+  var reconciliation = swept_lab(["scope", "drill"])
   tried = tasks.limit_waits(1ms, () => fire(edit reconciliation))
   expect tried == ["ticket scope", "ticket drill"]
 }
 
 test "two actions with the same name are refused" {
-  var reconciliation = all_missing(["scope"])
+  var reconciliation = swept_lab(["scope"])
   expect reconciliation.fire(actions => {
     actions.add("notice", asset => Attempts.note("tell ann {asset.tag}"))
     actions.add("notice", asset => Attempts.note("tell bo {asset.tag}"))
@@ -109,7 +103,7 @@ test "two actions with the same name are refused" {
 }
 
 test "a call that adds no actions uses up nothing" {
-  var reconciliation = all_missing(["scope", "drill"])
+  var reconciliation = swept_lab(["scope", "drill"])
   expect fire(edit reconciliation, []).is_empty()
   expect fire(edit reconciliation) == ["ticket scope", "ticket drill"]
 }
@@ -117,7 +111,7 @@ test "a call that adds no actions uses up nothing" {
 test "an action's panic isn't caught" {
   sim.allow_panics(1)
   expect tasks.isolated(() => {
-    var reconciliation = all_missing(["scope"])
+    var reconciliation = swept_lab(["scope"])
     reconciliation.fire(actions => {
       actions.add("ticket", _ => panic("a bug"))
       actions.add("notice", asset => Attempts.note(asset.tag))
@@ -184,7 +178,7 @@ test "any series of calls agrees with a plain list of attempts" (
   calls: List<Call>,
 ) {
   tags = List.filled_by(count, i => "{i}")
-  var reconciliation = all_missing(tags), tried = List<Text>()
+  var reconciliation = swept_lab(tags), tried = List<Text>()
   for call in calls {
     var plans = List<Planned>()
     for plan in call.plans {

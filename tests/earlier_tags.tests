@@ -2,6 +2,7 @@
 // they can't share its mistakes.
 
 import assetsweep { Asset, Reconciliation, Sweep, reconcile }
+import ./helpers/audits { readers }
 
 type Room = lab | shop | hall
 type Row = Int where 0 <= it < 3
@@ -23,10 +24,6 @@ fn Walk.sweep(self, number: Int, tag: fn(Label) -> Text) -> Sweep {
 }
 
 fn as_printed(label: Label) -> Text { tag_of(label.row, label.edition) }
-
-fn readers(reconciliation: Reconciliation, tag: Str) -> List<Text> {
-  reconciliation.sweeps_that_read(tag).map(sweep => sweep.name)
-}
 
 fn expect_same_answers(actual: Reconciliation, expected: Reconciliation) {
   expect actual.findings == expected.findings

@@ -1,51 +1,17 @@
 // Audits that are walked again, in worked examples.
 
-import assetsweep {
-  ActionFailure, Asset, DuplicateAction, Reconciliation, Sweep, Unfinished, reconcile,
-}
+import assetsweep { ActionFailure, DuplicateAction, Sweep, Unfinished }
 import tasks
+import ./helpers/audits { add, morning, readers, rooms, seven_assets }
 import ./helpers/journal { Attempts, Journal, both, fire, withdraw }
 
 with Attempts = Journal {}
 
-const morning = Sweep { name: "morning", rooms: ["lab"], tags: ["kettle"] }
-const hall = Sweep { name: "hall", rooms: ["corridor"], tags: ["saw"] }
 const noon = Sweep { name: "noon", rooms: ["shop"], tags: ["lathe", "pump", "X9"] }
 const evening = Sweep { name: "evening", rooms: ["lab"], tags: ["pump", "scope"] }
 
-// The scope and the pump are missing, the kettle is found, and the rest are unchecked.
-fn audit() -> Reconciliation {
-  register = [
-    Asset { tag: "scope", room: "lab" },
-    Asset { tag: "drill", room: "shop" },
-    Asset { tag: "kettle", room: "lab" },
-    Asset { tag: "lathe", room: "shop" },
-    Asset { tag: "fan", room: "store" },
-    Asset { tag: "pump", room: "lab" },
-    Asset { tag: "saw", room: "shop" },
-  ]
-
-  reconcile(register, [morning, hall])
-}
-
-fn add(edit reconciliation: Reconciliation, sweeps: [Sweep]) -> List<Text> {
-  reconciliation.add_sweeps(sweeps).map(change => {
-    "{change.asset.tag}: {change.old_status.name} to {change.new_status.name}"
-  })
-}
-
-fn rooms(reconciliation: Reconciliation) -> List<Text> {
-  reconciliation.rooms_to_walk().map(each => {
-    "{each.room}: {each.assets.map(asset => asset.tag).join(" ")}"
-  })
-}
-
-fn readers(reconciliation: Reconciliation, tag: Str) -> List<Text> {
-  reconciliation.sweeps_that_read(tag).map(sweep => sweep.name)
-}
-
 test "sweeps that tell nothing new change no status, but still count as readers" {
-  var reconciliation = audit()
+  var reconciliation = seven_assets()
   expect rooms(reconciliation) == ["shop: drill lathe saw", "lab: scope pump", "store: fan"]
   expect add(edit reconciliation, []).is_empty()
   expect add(edit reconciliation, [morning]).is_empty()
@@ -53,7 +19,7 @@ test "sweeps that tell nothing new change no status, but still count as readers"
 }
 
 test "each round fires for the assets that are missing by then, and withdraws for the rest" {
-  var reconciliation = audit()
+  var reconciliation = seven_assets()
   expect fire(edit reconciliation, ["ticket"]) == ["ticket scope", "ticket pump"]
 
   expect add(edit reconciliation, [noon]) == [
@@ -64,7 +30,7 @@ test "each round fires for the assets that are missing by then, and withdraws fo
   ]
 
   expect Attempts.drain().is_empty()
-  expect reconciliation.unknown_tags() == ["X9"]
+  expect reconciliation.unknown_tags() == ["N1", "N2", "X9"]
   expect readers(reconciliation, "pump") == ["noon"]
   expect rooms(reconciliation) == ["lab: scope", "shop: drill", "store: fan"]
 
@@ -87,7 +53,7 @@ test "each round fires for the assets that are missing by then, and withdraws fo
 test "a status that an asset only passes through in one call isn't reported" {
   store = Sweep { name: "store", rooms: ["store"], tags: [] }
   dock = Sweep { name: "dock", rooms: [], tags: ["fan"] }
-  var reconciliation = audit()
+  var reconciliation = seven_assets()
   is_one_call = each(true, false)
   if is_one_call {
     expect add(edit reconciliation, [store, dock]) == ["fan: unchecked to misplaced"]
@@ -102,7 +68,7 @@ test "a status that an asset only passes through in one call isn't reported" {
 }
 
 test "an asset that becomes missing gets its actions, wherever it stands in the register" {
-  var reconciliation = audit()
+  var reconciliation = seven_assets()
   expect fire(edit reconciliation, ["ticket"]) == ["ticket scope", "ticket pump"]
 
   expect add(edit reconciliation, [Sweep { name: "back", rooms: ["store", "shop"], tags: [] }]) == [
@@ -125,7 +91,7 @@ test "an asset that becomes missing gets its actions, wherever it stands in the 
 }
 
 test "an asset that turns up gets no more actions, and one that was cut off is withdrawn" {
-  var reconciliation = audit()
+  var reconciliation = seven_assets()
   expect fire(edit reconciliation, both, stalls: ["ticket scope"]) fails Unfinished {
     failures: [ActionFailure { tag: "scope", action: "ticket", .. }],
     waiting: 2,
@@ -140,7 +106,7 @@ test "an asset that turns up gets no more actions, and one that was cut off is w
 }
 
 test "a withdrawal that fails or is cut off isn't retried, and holds up no other" {
-  var reconciliation = audit()
+  var reconciliation = seven_assets()
   expect fire(edit reconciliation, both).size == 4
   _ = add(edit reconciliation, [evening])
 
@@ -163,7 +129,7 @@ test "a withdrawal that fails or is cut off isn't retried, and holds up no other
 }
 
 test "a withdrawal isn't used up while its asset is missing, by a refusal, or past a deadline" {
-  var reconciliation = audit()
+  var reconciliation = seven_assets()
   expect fire(edit reconciliation, ["ticket"]).size == 2
 
   expect withdraw(edit reconciliation, ["ticket"]).is_empty()

@@ -1,21 +1,18 @@
 // What one call of `fire` leaves for the next, in worked examples.
 
-import assetsweep {
-  ActionFailure, Asset, DuplicateAction, Reconciliation, Sweep, Unfinished, reconcile,
-}
+import assetsweep { ActionFailure, DuplicateAction, Reconciliation, Unfinished }
 import tasks
+import ./helpers/audits { swept_lab }
 import ./helpers/journal { Attempts, Journal, both, fire }
 
 with Attempts = Journal {}
 
-// Unless more tags are read, the scope, the drill and the lathe are missing.
-fn audit(tags: List<Text> = ["kettle"]) -> Reconciliation {
-  register = ["scope", "kettle", "drill", "lathe"].map(tag => Asset { tag, room: "lab" })
-  reconcile(register, [Sweep { name: "lab", rooms: ["lab"], tags }])
+fn three_missing() -> Reconciliation {
+  swept_lab(["scope", "kettle", "drill", "lathe"], reads: ["kettle"])
 }
 
 test "each call tries just its own actions, and only once" {
-  var reconciliation = audit()
+  var reconciliation = three_missing()
   expect fire(edit reconciliation, []).is_empty()
 
   expect fire(edit reconciliation, ["ticket"]) == ["ticket scope", "ticket drill", "ticket lathe"]
@@ -26,7 +23,7 @@ test "each call tries just its own actions, and only once" {
 }
 
 test "a deadline during a ticket keeps its notice for the next call" {
-  var reconciliation = audit()
+  var reconciliation = three_missing()
   expect fire(edit reconciliation, both, stalls: ["ticket scope"]) fails Unfinished {
     failures: [ActionFailure { tag: "scope", action: "ticket", .. }],
     waiting: 3,
@@ -39,7 +36,7 @@ test "a deadline during a ticket keeps its notice for the next call" {
 }
 
 test "a deadline during the last ticket leaves its asset waiting" {
-  var reconciliation = audit()
+  var reconciliation = three_missing()
   expect fire(edit reconciliation, both, stalls: ["ticket lathe"]) fails Unfinished {
     failures: [ActionFailure { tag: "lathe", action: "ticket", .. }],
     waiting: 1,
@@ -51,7 +48,7 @@ test "a deadline during the last ticket leaves its asset waiting" {
 }
 
 test "a deadline during the last action leaves nothing waiting" {
-  var reconciliation = audit()
+  var reconciliation = three_missing()
   expect fire(edit reconciliation, both, stalls: ["notice lathe"]) fails Unfinished {
     failures: [ActionFailure { tag: "lathe", action: "notice", .. }],
     waiting: 0,
@@ -63,7 +60,7 @@ test "a deadline during the last action leaves nothing waiting" {
 }
 
 test "each action goes on from where it stopped, in the new call's order" {
-  var reconciliation = audit()
+  var reconciliation = three_missing()
   expect fire(edit reconciliation, ["ticket"], stalls: ["ticket drill"]) fails Unfinished {
     failures: [ActionFailure { tag: "drill", action: "ticket", .. }],
     waiting: 1,
@@ -83,7 +80,7 @@ test "each action goes on from where it stopped, in the new call's order" {
 }
 
 test "a failure belongs to its own call, and names are compared exactly" {
-  var reconciliation = audit()
+  var reconciliation = three_missing()
   expect fire(edit reconciliation, ["ticket"], breaks: ["ticket drill"]) fails Unfinished {
     failures: [ActionFailure { tag: "drill", action: "ticket", .. }],
     waiting: 0,
@@ -96,7 +93,7 @@ test "a failure belongs to its own call, and names are compared exactly" {
 }
 
 test "past a deadline, a call succeeds only if none of its actions is left" {
-  var reconciliation = audit()
+  var reconciliation = three_missing()
   expect fire(edit reconciliation, ["ticket"]).size == 3
 
   tasks.limit_waits(1s, () => {
@@ -112,7 +109,7 @@ test "past a deadline, a call succeeds only if none of its actions is left" {
 }
 
 test "a call that repeats a name is refused, and uses up nothing" {
-  var reconciliation = audit()
+  var reconciliation = three_missing()
   expect fire(edit reconciliation, ["ticket", "notice", "notice", "ticket"]) fails DuplicateAction {
     name: "notice",
   }
@@ -125,14 +122,15 @@ test "a call that repeats a name is refused, and uses up nothing" {
 }
 
 test "a repeated name is refused even if no asset is missing" {
-  var reconciliation = audit(["scope", "kettle", "drill", "lathe"])
+  tags: List<Text> = ["scope", "kettle", "drill", "lathe"]
+  var reconciliation = swept_lab(tags, reads: tags)
   expect fire(edit reconciliation, ["ticket", "notice", "notice", "ticket"]) fails DuplicateAction {
     name: "notice",
   }
 }
 
 test "a repeated name is refused even past a deadline" {
-  var reconciliation = audit()
+  var reconciliation = three_missing()
   tasks.limit_waits(0s, () => {
     expect fire(edit reconciliation, ["", "ticket", ""]) fails DuplicateAction { name: "" }
   })

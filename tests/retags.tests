@@ -1,68 +1,13 @@
 // Assets whose labels are replaced, in worked examples.
 
-import assetsweep {
-  ActionFailure, Asset, Change, Finding, NoSuchAsset, Reconciliation, Status, Sweep, TagInUse,
-  Unfinished, reconcile,
-}
+import assetsweep { ActionFailure, Asset, Change, Finding, NoSuchAsset, TagInUse, Unfinished }
+import ./helpers/audits { readers, retag, rooms, seven_assets, tags_with, walk }
 import ./helpers/journal { Attempts, Journal, Problem, fire, withdraw }
 
 with Attempts = Journal {}
 
-// The scope and the pump are missing, the kettle is found, and the rest are unchecked.
-fn audit() -> Reconciliation {
-  register = [
-    Asset { tag: "scope", room: "lab", custodian: "ann" },
-    Asset { tag: "drill", room: "shop" },
-    Asset { tag: "kettle", room: "lab" },
-    Asset { tag: "lathe", room: "shop" },
-    Asset { tag: "fan", room: "store" },
-    Asset { tag: "pump", room: "lab" },
-    Asset { tag: "saw", room: "shop" },
-  ]
-
-  morning = Sweep { name: "morning", rooms: ["lab"], tags: ["kettle", "N1"] }
-  hall = Sweep { name: "hall", rooms: ["corridor"], tags: ["saw", "N2"] }
-  reconcile(register, [morning, hall])
-}
-
-fn describe(change: Change) -> Text {
-  "{change.asset.tag}: {change.old_status.name} to {change.new_status.name}"
-}
-
-fn retag(edit reconciliation: Reconciliation, tag: Str, new_tag: Str) -> Text? {
-  reconciliation.retag(tag, new_tag).map(describe)
-}
-
-fn add(
-  edit reconciliation: Reconciliation,
-  name: Text,
-  room: Text,
-  tags: List<Text>,
-) -> List<Text> {
-  reconciliation.add_sweeps([Sweep { name, rooms: [room], tags }]).map(describe)
-}
-
-// Adds a sweep that covers one room, and is named for it.
-fn walk(edit reconciliation: Reconciliation, room: Text, tags: List<Text>) -> List<Text> {
-  add(edit reconciliation, room, room, tags)
-}
-
-fn tags(reconciliation: Reconciliation, status: Status) -> List<Text> {
-  reconciliation.assets(status).map(asset => asset.tag)
-}
-
-fn rooms(reconciliation: Reconciliation) -> List<Text> {
-  reconciliation.rooms_to_walk().map(each => {
-    "{each.room}: {each.assets.map(asset => asset.tag).join(" ")}"
-  })
-}
-
-fn readers(reconciliation: Reconciliation, tag: Str) -> List<Text> {
-  reconciliation.sweeps_that_read(tag).map(sweep => sweep.name)
-}
-
 test "a missing asset is found by a tag that was read before it was given it" {
-  var reconciliation = audit()
+  var reconciliation = seven_assets()
   asset = Asset { tag: "N1", room: "lab", custodian: "ann" }
   expect reconciliation.retag("scope", "N1")
     == Change { asset, old_status: :missing, new_status: :found }
@@ -75,7 +20,7 @@ test "a missing asset is found by a tag that was read before it was given it" {
 }
 
 test "a ticket that was opened under the old tag is withdrawn under the new one" {
-  var reconciliation = audit()
+  var reconciliation = seven_assets()
   expect fire(edit reconciliation) == ["ticket scope", "ticket pump"]
   expect retag(edit reconciliation, "pump", "N2") == "N2: missing to misplaced"
   expect Attempts.drain().is_empty()
@@ -84,9 +29,9 @@ test "a ticket that was opened under the old tag is withdrawn under the new one"
 }
 
 test "a missing asset stays missing until its new tag is read" {
-  var reconciliation = audit()
+  var reconciliation = seven_assets()
   expect retag(edit reconciliation, "pump", "N3") is none
-  expect tags(reconciliation, :missing) == ["scope", "N3"]
+  expect tags_with(reconciliation, :missing) == ["scope", "N3"]
   expect fire(edit reconciliation) == ["ticket scope", "ticket N3"]
   expect walk(edit reconciliation, "lab", ["N3"]) == ["N3: missing to found"]
   expect reconciliation.unknown_tags() == ["N1", "N2"]
@@ -94,7 +39,7 @@ test "a missing asset stays missing until its new tag is read" {
 }
 
 test "an unchecked asset stays unchecked, and its new tag's reads count once its room is covered" {
-  var reconciliation = audit()
+  var reconciliation = seven_assets()
   expect retag(edit reconciliation, "drill", "N2") is none
   expect readers(reconciliation, "N2") == ["hall"]
   expect reconciliation.unknown_tags() == ["N1"]
@@ -103,14 +48,14 @@ test "an unchecked asset stays unchecked, and its new tag's reads count once its
 }
 
 test "a refusal changes nothing, and nor does giving an asset its own tag" {
-  var reconciliation = audit()
+  var reconciliation = seven_assets()
   expect reconciliation.retag("N1", "N3") fails NoSuchAsset { tag: "N1" }
   expect reconciliation.retag("scope", "pump") fails TagInUse { tag: "pump" }
   expect reconciliation.retag("ghost", "pump") fails NoSuchAsset { tag: "ghost" }
   expect reconciliation.retag("ghost", "ghost") fails NoSuchAsset { tag: "ghost" }
   expect reconciliation.retag("scope", "scope") is none
 
-  start = audit()
+  start = seven_assets()
   expect reconciliation.findings == start.findings
   expect reconciliation.unknown_tags() == start.unknown_tags()
   expect rooms(reconciliation) == rooms(start)
@@ -122,7 +67,7 @@ test "a refusal changes nothing, and nor does giving an asset its own tag" {
 }
 
 test "an asset is retagged only by its latest tag, and tags are compared exactly" {
-  var reconciliation = audit()
+  var reconciliation = seven_assets()
   expect retag(edit reconciliation, "fan", "N3") is none
   expect retag(edit reconciliation, "N3", "N4") is none
   expect reconciliation.retag("fan", "N5") fails NoSuchAsset { tag: "fan" }
@@ -138,7 +83,7 @@ test "a refusal says which tag is at fault" {
 }
 
 test "tickets go with the asset, and not with its tag" {
-  var reconciliation = audit()
+  var reconciliation = seven_assets()
   expect retag(edit reconciliation, "scope", "N4") is none
   expect fire(edit reconciliation) == ["ticket N4", "ticket pump"]
   expect retag(edit reconciliation, "N4", "scope") is none
@@ -153,25 +98,25 @@ test "tickets go with the asset, and not with its tag" {
 }
 
 test "a later read of the old tag finds the asset, and isn't an unknown tag" {
-  var reconciliation = audit()
+  var reconciliation = seven_assets()
   expect retag(edit reconciliation, "pump", "N3") is none
   expect walk(edit reconciliation, "lab", ["pump"]) == ["N3: missing to found"]
   expect reconciliation.unknown_tags() == ["N1", "N2"]
 }
 
 test "an asset that was found isn't missing under a tag that no sweep has read" {
-  var reconciliation = audit()
+  var reconciliation = seven_assets()
   expect retag(edit reconciliation, "kettle", "N3") is none
   expect retag(edit reconciliation, "N3", "N4") is none
   expect walk(edit reconciliation, "lab", []).is_empty()
-  expect tags(reconciliation, :found) == ["N4"]
+  expect tags_with(reconciliation, :found) == ["N4"]
   expect readers(reconciliation, "N4") == ["morning"]
   expect reconciliation.unknown_tags() == ["N1", "N2"]
   expect fire(edit reconciliation) == ["ticket scope", "ticket pump"]
 }
 
 test "an asset that was read while unchecked isn't missing once its room is covered" {
-  var reconciliation = audit()
+  var reconciliation = seven_assets()
   expect retag(edit reconciliation, "saw", "N3") is none
   expect walk(edit reconciliation, "shop", ["drill", "lathe"])
     == ["drill: unchecked to found", "lathe: unchecked to found", "N3: unchecked to misplaced"]
@@ -179,7 +124,7 @@ test "an asset that was read while unchecked isn't missing once its room is cove
 }
 
 test "a found asset stays found if its new tag is read elsewhere, before the retag or after" {
-  var reconciliation = audit()
+  var reconciliation = seven_assets()
   if each(true, false) {
     expect retag(edit reconciliation, "kettle", "N2") is none
   } else {
@@ -191,7 +136,7 @@ test "a found asset stays found if its new tag is read elsewhere, before the ret
 }
 
 test "an asset that has turned up can still be withdrawn after another retag" {
-  var reconciliation = audit()
+  var reconciliation = seven_assets()
   expect fire(edit reconciliation) == ["ticket scope", "ticket pump"]
   expect retag(edit reconciliation, "scope", "N1") == "N1: missing to found"
   expect retag(edit reconciliation, "N1", "N3") is none
@@ -199,47 +144,47 @@ test "an asset that has turned up can still be withdrawn after another retag" {
 }
 
 test "a tag that's undone and passed on takes its reads with it" {
-  var reconciliation = audit()
+  var reconciliation = seven_assets()
   expect retag(edit reconciliation, "kettle", "N1") is none
   expect retag(edit reconciliation, "N1", "kettle") is none
   expect retag(edit reconciliation, "pump", "N1") == "N1: missing to found"
-  expect tags(reconciliation, :found) == ["kettle", "N1"]
+  expect tags_with(reconciliation, :found) == ["kettle", "N1"]
   expect readers(reconciliation, "N1") == ["morning"]
 }
 
 test "a sweep that read the old label counts, whether it's added before the retag or after" {
-  var reconciliation = audit()
+  var reconciliation = seven_assets()
   is_late = each(true, false)
   if is_late { expect retag(edit reconciliation, "drill", "N3") is none }
-  expect add(edit reconciliation, "late", "shop", ["drill"]) == [
+  expect walk(edit reconciliation, "shop", ["drill"], name: "late") == [
     "{if is_late { "N3" } else { "drill" }}: unchecked to found",
     "lathe: unchecked to missing",
     "saw: unchecked to misplaced",
   ]
   if not is_late { expect retag(edit reconciliation, "drill", "N3") is none }
 
-  expect tags(reconciliation, :found) == ["N3", "kettle"]
-  expect tags(reconciliation, :misplaced) == ["saw"]
-  expect tags(reconciliation, :unchecked) == ["fan"]
+  expect tags_with(reconciliation, :found) == ["N3", "kettle"]
+  expect tags_with(reconciliation, :misplaced) == ["saw"]
+  expect tags_with(reconciliation, :unchecked) == ["fan"]
   expect readers(reconciliation, "N3") == ["late"]
   expect reconciliation.unknown_tags() == ["N1", "N2"]
   expect fire(edit reconciliation) == ["ticket scope", "ticket lathe", "ticket pump"]
 }
 
 test "an asset's readers are those of all its tags, once each and in order" {
-  var reconciliation = audit()
+  var reconciliation = seven_assets()
   expect retag(edit reconciliation, "kettle", "N3") is none
   expect readers(reconciliation, "N3") == ["morning"]
   expect readers(reconciliation, "kettle").is_empty()
   expect reconciliation.unknown_tags() == ["N1", "N2"]
-  expect add(edit reconciliation, "door", "corridor", ["N3"]).is_empty()
-  expect tags(reconciliation, :found) == ["N3"]
-  expect add(edit reconciliation, "evening", "lab", ["kettle", "N3"]).is_empty()
+  expect walk(edit reconciliation, "corridor", ["N3"], name: "door").is_empty()
+  expect tags_with(reconciliation, :found) == ["N3"]
+  expect walk(edit reconciliation, "lab", ["kettle", "N3"], name: "evening").is_empty()
   expect readers(reconciliation, "N3") == ["morning", "door", "evening"]
 }
 
 test "an asset that was read under an earlier tag still says where to look for it" {
-  var reconciliation = audit()
+  var reconciliation = seven_assets()
   expect retag(edit reconciliation, "saw", "N4") is none
   expect walk(edit reconciliation, "shop", [])
     == ["drill: unchecked to missing", "lathe: unchecked to missing", "N4: unchecked to misplaced"]
@@ -248,7 +193,7 @@ test "an asset that was read under an earlier tag still says where to look for i
 }
 
 test "correcting a mistaken retag leaves the lost asset missing, and its ticket open" {
-  var reconciliation = audit()
+  var reconciliation = seven_assets()
   expect fire(edit reconciliation) == ["ticket scope", "ticket pump"]
   expect retag(edit reconciliation, "scope", "N1") == "N1: missing to found"
   expect retag(edit reconciliation, "N1", "scope") == "scope: found to missing"
@@ -256,11 +201,11 @@ test "correcting a mistaken retag leaves the lost asset missing, and its ticket 
   expect retag(edit reconciliation, "pump", "N1") == "N1: missing to found"
   expect withdraw(edit reconciliation) == ["undo ticket N1 found"]
   expect fire(edit reconciliation).is_empty()
-  expect tags(reconciliation, :missing) == ["scope"]
+  expect tags_with(reconciliation, :missing) == ["scope"]
 }
 
 test "an undo forgets nothing that was fired or withdrawn" {
-  var reconciliation = audit()
+  var reconciliation = seven_assets()
   expect fire(edit reconciliation) == ["ticket scope", "ticket pump"]
   expect retag(edit reconciliation, "scope", "N1") == "N1: missing to found"
   expect withdraw(edit reconciliation) == ["undo ticket N1 found"]
@@ -269,22 +214,22 @@ test "an undo forgets nothing that was fired or withdrawn" {
   expect rooms(reconciliation) == ["shop: drill lathe saw", "lab: scope pump", "store: fan"]
   expect fire(edit reconciliation, ["ticket", "notice"]) == ["notice scope", "notice pump"]
   expect withdraw(edit reconciliation, ["notice"]).is_empty()
-  expect add(edit reconciliation, "evening", "lab", ["scope"]) == ["scope: missing to found"]
+  expect walk(edit reconciliation, "lab", ["scope"], name: "evening") == ["scope: missing to found"]
   expect withdraw(edit reconciliation, ["ticket", "notice"]) == ["undo notice scope found"]
 }
 
 test "an earlier tag is in use, and an undone one is free" {
-  var reconciliation = audit()
+  var reconciliation = seven_assets()
   expect retag(edit reconciliation, "kettle", "N3") is none
   expect reconciliation.retag("scope", "kettle") fails TagInUse { tag: "kettle" }
   expect reconciliation.retag("kettle", "N4") fails NoSuchAsset { tag: "kettle" }
   expect retag(edit reconciliation, "N3", "kettle") is none
   expect retag(edit reconciliation, "scope", "N3") is none
-  expect tags(reconciliation, :missing) == ["N3", "pump"]
+  expect tags_with(reconciliation, :missing) == ["N3", "pump"]
 }
 
 test "an undo drops every tag since, and keeps those before" {
-  var reconciliation = audit()
+  var reconciliation = seven_assets()
   expect retag(edit reconciliation, "pump", "N2") == "N2: missing to misplaced"
   expect retag(edit reconciliation, "N2", "N1") == "N1: misplaced to found"
   expect retag(edit reconciliation, "N1", "N5") is none
@@ -298,7 +243,7 @@ test "an undo drops every tag since, and keeps those before" {
 }
 
 test "two assets can't swap tags, even by way of a spare one" {
-  var reconciliation = audit()
+  var reconciliation = seven_assets()
   expect retag(edit reconciliation, "kettle", "spare") is none
   expect reconciliation.retag("scope", "kettle") fails TagInUse { tag: "kettle" }
   expect reconciliation.retag("spare", "scope") fails TagInUse { tag: "scope" }

@@ -104,48 +104,3 @@ test "an asset that turns up gets no more actions, and one that was cut off is w
 
   expect withdraw(edit reconciliation, both) == ["undo ticket scope found"]
 }
-
-test "a withdrawal that fails or is cut off isn't retried, and holds up no other" {
-  var reconciliation = seven_assets()
-  expect fire(edit reconciliation, both).size == 4
-  _ = add(edit reconciliation, [evening])
-
-  expect withdraw(edit reconciliation, both, stalls: ["undo ticket scope found"]) fails Unfinished {
-    failures: [ActionFailure { tag: "scope", action: "ticket", reason: "stalls" }],
-    waiting: 2,
-  }
-
-  expect Attempts.drain() == ["undo ticket scope found"]
-
-  expect withdraw(edit reconciliation, both, breaks: ["undo notice scope found"]) fails Unfinished {
-    failures: [ActionFailure { tag: "scope", action: "notice", reason: "breaks" }],
-    waiting: 0,
-  }
-
-  expect Attempts.drain()
-    == ["undo notice scope found", "undo ticket pump found", "undo notice pump found"]
-
-  expect withdraw(edit reconciliation, both).is_empty()
-}
-
-test "a withdrawal isn't used up while its asset is missing, by a refusal, or past a deadline" {
-  var reconciliation = seven_assets()
-  expect fire(edit reconciliation, ["ticket"]).size == 2
-
-  expect withdraw(edit reconciliation, ["ticket"]).is_empty()
-  _ = add(edit reconciliation, [evening])
-  expect withdraw(edit reconciliation, ["ticket", "ticket"]) fails DuplicateAction {
-    name: "ticket",
-  }
-
-  tasks.limit_waits(1s, () => {
-    _ = tasks.sleep(2s)
-    expect withdraw(edit reconciliation, ["Ticket"]).is_empty()
-    expect withdraw(edit reconciliation, ["ticket"]) fails Unfinished { failures: [], waiting: 2 }
-  })
-
-  expect Attempts.drain().is_empty()
-
-  expect withdraw(edit reconciliation, ["ticket"])
-    == ["undo ticket scope found", "undo ticket pump found"]
-}

@@ -6,7 +6,6 @@ import assetsweep {
   ActionFailure, Asset, Change, Finding, NoSuchAsset, Reconciliation, RoomToWalk, Status, Sweep,
   TagInUse, Unfinished, reconcile,
 }
-import sim
 import tasks
 import ./helpers/journal { Attempts, Behavior, Journal, Outcome, attempt, outcome_of }
 
@@ -288,42 +287,4 @@ test "rounds with retags agree with the model" (homes: [Home; 4], relabelings: L
   }
 
   play(homes, [Walk { rooms: [:lab, :shop], tags: [] }], steps)
-}
-
-// Every asset has had a ticket, and has then been found.
-fn all_turned_up(tags: List<Text>) -> Reconciliation {
-  register = tags.map(tag => Asset { tag, room: "lab" })
-  var reconciliation = reconcile(register, [Sweep { name: "first", rooms: ["lab"], tags: [] }])
-  reconciliation.fire(actions => actions.add("ticket", _ => {}))
-  _ = reconciliation.add_sweeps([Sweep { name: "second", rooms: ["lab"], tags }])
-  reconciliation
-}
-
-// Returns how many assets are left waiting.
-fn close_tickets(edit reconciliation: Reconciliation) -> Int {
-  reconciliation.withdraw(withdrawals => {
-    withdrawals.add("ticket", (asset, _) => Attempts.note(asset.tag))
-  }) catch Unfinished(unfinished) {
-    return unfinished.waiting
-  }
-
-  0
-}
-
-test "a cancel from another task is noticed even if no withdrawal waits" {
-  tags = List.filled_by(500, i => "tag {i}")
-  var reconciliation = all_turned_up(tags)
-  waiting = tasks.cancel_when(() => close_tickets(edit reconciliation), () => _ = tasks.sleep(0s))
-  expect waiting > 0 and waiting == tags.size - Attempts.all().size
-
-  expect close_tickets(edit reconciliation) == 0
-  expect Attempts.all() == tags
-}
-
-test "a withdrawal's panic isn't caught" {
-  sim.allow_panics(1)
-  expect tasks.isolated(() => {
-    var reconciliation = all_turned_up(["scope"])
-    reconciliation.withdraw(withdrawals => withdrawals.add("ticket", (_, _) => panic("a bug")))
-  }) fails tasks.StopReport { .. }
 }

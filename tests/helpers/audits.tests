@@ -27,6 +27,10 @@ pub fn swept_lab(tags: List<Text>, reads: List<Text> = []) -> Reconciliation {
   reconcile(register, [Sweep { name: "lab", rooms: ["lab"], tags: reads }])
 }
 
+pub fn three_missing() -> Reconciliation {
+  swept_lab(["scope", "kettle", "drill", "lathe"], reads: ["kettle"])
+}
+
 fn describe(change: Change) -> Text {
   "{change.asset.tag}: {change.old_status.name} to {change.new_status.name}"
 }

@@ -35,6 +35,8 @@ pub fn attempt(entry: Str, behavior: Behavior) {
 
 pub const both: List<Text> = ["ticket", "notice"]
 
+pub fn numbered_names(count: Size) -> List<Text> { List.filled_by(count, i => "a{i}") }
+
 // Fires an action for each name, and drains the journal unless that fails. The entries are like
 // "ticket scope". An attempt works unless `stalls` or `breaks` has its entry or its name, and one
 // that stalls is cut off by a deadline.
@@ -97,4 +99,18 @@ pub fn outcome_of(call: fn() fails Unfinished | DuplicateAction) -> Outcome {
   }
 
   :succeeded
+}
+
+pub type Cause = deadline | other_task
+
+// Makes a call, and cancels it once this long has passed.
+pub fn cut_off(
+  cause: Cause,
+  time: Duration,
+  call: fn() fails Unfinished | DuplicateAction,
+) -> Outcome {
+  match cause {
+    :deadline => tasks.limit_waits(time, () => outcome_of(call))
+    :other_task => tasks.cancel_when(() => outcome_of(call), () => _ = tasks.sleep(time))
+  }
 }

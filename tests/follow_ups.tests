@@ -1,8 +1,8 @@
 // Audits that are walked again, in worked examples.
 
-import assetsweep { ActionFailure, DuplicateAction, Sweep, Unfinished }
+import assetsweep { ActionFailure, NoSuchAsset, Sweep, Unfinished }
 import tasks
-import ./helpers/audits { add, morning, readers, rooms, seven_assets }
+import ./helpers/audits { add, hall, morning, readers, rooms, seven_assets }
 import ./helpers/journal { Attempts, Journal, both, fire, withdraw }
 
 with Attempts = Journal {}
@@ -103,4 +103,14 @@ test "an asset that turns up gets no more actions, and one that was cut off is w
   expect fire(edit reconciliation, both).is_empty()
 
   expect withdraw(edit reconciliation, both) == ["undo ticket scope found"]
+}
+
+test "with an empty register, every tag is unknown and there's nothing to do" {
+  var reconciliation = assetsweep.reconcile([], [morning])
+  expect add(edit reconciliation, [hall]).is_empty()
+  expect reconciliation.findings.is_empty() and rooms(reconciliation).is_empty()
+  expect reconciliation.unknown_tags() == ["kettle", "N1", "saw", "N2"]
+  expect fire(edit reconciliation).is_empty()
+  expect withdraw(edit reconciliation).is_empty()
+  expect reconciliation.retag("kettle", "N3") fails NoSuchAsset { tag: "kettle" }
 }

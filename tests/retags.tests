@@ -1,8 +1,9 @@
 // Assets whose labels are replaced, in worked examples.
 
 import assetsweep { ActionFailure, Asset, Change, Finding, NoSuchAsset, TagInUse, Unfinished }
+import tasks
 import ./helpers/audits { readers, retag, rooms, seven_assets, tags_with, walk }
-import ./helpers/journal { Attempts, Journal, Problem, fire, withdraw }
+import ./helpers/journal { Attempts, Journal, Problem, both, fire, withdraw }
 
 with Attempts = Journal {}
 
@@ -247,4 +248,64 @@ test "two assets can't swap tags, even by way of a spare one" {
   expect retag(edit reconciliation, "kettle", "spare") is none
   expect reconciliation.retag("scope", "kettle") fails TagInUse { tag: "kettle" }
   expect reconciliation.retag("spare", "scope") fails TagInUse { tag: "scope" }
+}
+
+test "an asset that an undo makes missing gets its first ticket, and no second" {
+  var reconciliation = seven_assets()
+  expect retag(edit reconciliation, "scope", "N1") == "N1: missing to found"
+  expect fire(edit reconciliation) == ["ticket pump"]
+  expect retag(edit reconciliation, "N1", "scope") == "scope: found to missing"
+  expect fire(edit reconciliation) == ["ticket scope"]
+  expect fire(edit reconciliation).is_empty()
+}
+
+test "a tag that's undone while its asset is unchecked doesn't count once the room is covered" {
+  var reconciliation = seven_assets()
+  expect retag(edit reconciliation, "drill", "N2") is none
+  expect retag(edit reconciliation, "N2", "drill") is none
+  expect walk(edit reconciliation, "shop", ["X9"])
+    == ["drill: unchecked to missing", "lathe: unchecked to missing", "saw: unchecked to misplaced"]
+  expect readers(reconciliation, "drill").is_empty()
+  expect reconciliation.unknown_tags() == ["N1", "N2", "X9"]
+}
+
+test "a withdrawal that an undo put off is due again when the asset turns up" {
+  var reconciliation = seven_assets()
+  expect fire(edit reconciliation) == ["ticket scope", "ticket pump"]
+  _ = retag(edit reconciliation, "scope", "N1")
+  _ = retag(edit reconciliation, "N1", "scope")
+  expect withdraw(edit reconciliation).is_empty()
+  expect retag(edit reconciliation, "scope", "N1") == "N1: missing to found"
+  expect withdraw(edit reconciliation) == ["undo ticket N1 found"]
+}
+
+test "what a deadline left waiting goes by the retags since" {
+  var reconciliation = seven_assets()
+  expect fire(edit reconciliation, both, stalls: ["ticket scope"]) fails Unfinished {
+    failures: [ActionFailure { tag: "scope", action: "ticket", .. }],
+    waiting: 2,
+  }
+
+  expect Attempts.drain() == ["ticket scope"]
+  expect retag(edit reconciliation, "scope", "N3") is none
+  expect retag(edit reconciliation, "pump", "N1") == "N1: missing to found"
+  expect fire(edit reconciliation, both) == ["notice N3"]
+  expect withdraw(edit reconciliation, both).is_empty()
+}
+
+test "a withdrawal that a deadline left waiting isn't due while an undo has its asset missing" {
+  var reconciliation = seven_assets()
+  _ = fire(edit reconciliation)
+  _ = retag(edit reconciliation, "scope", "N1")
+  _ = retag(edit reconciliation, "pump", "N2")
+  expect withdraw(edit reconciliation, stalls: ["ticket"]) fails Unfinished {
+    failures: [ActionFailure { tag: "N1", action: "ticket", .. }],
+    waiting: 1,
+  }
+
+  expect Attempts.drain() == ["undo ticket N1 found"]
+  expect retag(edit reconciliation, "N2", "pump") == "pump: misplaced to missing"
+  expect tasks.limit_waits(0s, () => withdraw(edit reconciliation)).is_empty()
+  expect walk(edit reconciliation, "lab", ["pump"]) == ["pump: missing to found"]
+  expect withdraw(edit reconciliation) == ["undo ticket pump found"]
 }

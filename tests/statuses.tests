@@ -49,6 +49,16 @@ test "the refusal names the tag that's repeated" {
     == "the register has more than one asset with the tag scope"
 }
 
+test "an empty tag counts as a tag" {
+  blank = Asset { tag: "", room: "lab" }
+  scope = Asset { tag: "scope", room: "lab" }
+  sweeps = [sweep(["lab"], [""])]
+  reconciliation = reconcile([blank, scope], sweeps)
+  expect reconciliation.findings.map(finding => finding.status) == [:found, :missing]
+  expect reconciliation.unknown_tags().is_empty()
+  expect reconcile([blank, scope, blank], sweeps) fails DuplicateTag { tag: "" }
+}
+
 // With so few names, generated sweeps often overlap and repeat themselves. The register never has
 // the tag `stray` or the room `hall`.
 type Tag = scope | lathe | drill | stray

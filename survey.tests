@@ -15,8 +15,3 @@ test "each asset is linked to its recorded room" {
   expect survey.recorded_room("scope") == "lab"
   expect survey.recorded_room("kettle") is none
 }
-
-test "a register that has a tag twice is refused" {
-  register = [Asset { tag: "lathe", room: "shop" }, Asset { tag: "lathe", room: "lab" }]
-  expect Survey.new(register, []) fails DuplicateTag { tag: "lathe" }
-}

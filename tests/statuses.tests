@@ -39,7 +39,8 @@ test "tags and rooms are compared exactly" {
 
 test "a register that has a tag twice is refused, even if the rows are the same" {
   scope = Asset { tag: "scope", room: "lab" }
-  expect reconcile([scope, scope], []) fails DuplicateTag { tag: "scope" }
+  second = Asset { tag: "scope", room: each("lab", "shop") }
+  expect reconcile([scope, second], []) fails DuplicateTag { tag: "scope" }
 }
 
 test "the refusal names the tag that's repeated" {

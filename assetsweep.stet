@@ -10,12 +10,15 @@ import runs
 import tasks
 import ./actions { are_distinct, first_repeat, is_first_repeat }
 import ./labels { after_retag }
+import ./row_count { count_below, number_below }
 import ./survey {
   Survey, has_distinct_tags, is_covered, is_registered, is_repeated, is_right, was_read, was_seen,
   was_seen_in,
 }
 import ./tally { Kind, Tally }
 import ./walks
+
+part firing
 
 pub type Asset = survey.Asset
 pub type Sweep = survey.Sweep
@@ -104,31 +107,6 @@ spec fn is_missing(row: Int, findings: [Finding]) -> Bool {
 // Whether a sweep read this row's present tag or an earlier one.
 spec fn Reconciliation.was_seen(self, row: Int) -> Bool {
   any tag in @survey.tags_of(row) { was_read(tag, @survey.all_sweeps()) }
-}
-
-// What an attempt counts as, for an asset with this status.
-spec fn kind_for(status: Status) -> Kind {
-  if status == :missing { :action } else { :withdrawal }
-}
-
-// The rule as the user knows it, by status. It's kept apart from the Tally's, which the code uses.
-spec fn Reconciliation.is_due(self, kind: Kind, name: Text, row: Int) -> Bool {
-  0 <= row < @findings.size and not @tally.has(kind, name, row) and match kind {
-    :action => @findings[row].status == :missing
-    :withdrawal => @findings[row].status != :missing and @tally.has(:action, name, row)
-  }
-}
-
-spec fn Reconciliation.records_the_attempts(self, earlier: Reconciliation) -> Bool {
-  every kind: Kind {
-    every name: Text {
-      every row, finding in earlier.findings {
-        @tally.has(kind, name, row)
-          == (earlier.tally.has(kind, name, row)
-            or (kind == kind_for(finding.status) and Actions.attempt(_, name, row) called))
-      }
-    }
-  }
 }
 
 // An asset whose status was changed by adding sweeps, or by a retag.
@@ -535,179 +513,3 @@ pub fn Reconciliation.withdraw(edit self, set_up: scope fn(edit Withdrawals))
     @run(:withdrawal, stored.actions)
   })
 }
-
-// The names of this call's actions or withdrawals, in the order that it added them.
-spec fn given_names() -> [Text] { Actions.names.calls.flat_map(call => call.result else []) }
-
-// The failures of this call's attempts, in order.
-spec fn failures_so_far() -> [ActionFailure] {
-  Actions.attempt.calls.filter_map(call => call.result else none)
-}
-
-// Whether none of this call's names is still due for any asset.
-spec fn Reconciliation.is_done(self, kind: Kind) -> Bool {
-  every row in 0..@findings.size {
-    every name in given_names() { not @is_due(kind, name, row) }
-  }
-}
-
-// How many assets still have one of this call's names due.
-spec fn Reconciliation.number_waiting(self, kind: Kind) -> Int {
-  range_list(0, @findings.size).count(row => any name in given_names() { @is_due(kind, name, row) })
-}
-
-// Whether this is one of this call's names, and each that was due before it has been tried.
-spec fn Reconciliation.is_next(self, kind: Kind, name: Text, row: Size, position: Size) -> Bool {
-  given_names().get(position) == name and every at in 0..@findings.size {
-    every i, other in given_names() {
-      if @is_due(kind, other, at) and (at < row or (at == row and i < position)) {
-        Actions.attempt(_, other, at) called
-      }
-    }
-  }
-}
-
-// Whether this name is untried for this row's tag, both before this call and in it so far.
-spec fn Reconciliation.is_first_try(self, kind: Kind, name: Text, row: Size) -> Bool {
-  row < @findings.size and every other, finding in @findings {
-    if finding.asset.tag == @findings[row].asset.tag {
-      not @tally.has(kind, name, other) and Actions.attempt(_, name, other) never called
-    }
-  }
-}
-
-fn Reconciliation.run(edit self, kind: Kind, stored: Actions) fails Unfinished | DuplicateAction {
-  names = stored.names()
-  if first_repeat(names) is some(name) { fail DuplicateAction { name } }
-
-  failures = @attempt_due(kind, stored, names)
-  waiting = @tally.waiting(kind, names, @missing)
-  prove given_names() == names
-  prove every row: Int {
-    waiting.has(row) == any name in names { @is_due(kind, name, row) }
-  }
-
-  prove number_below(waiting, @findings.size) == @number_waiting(kind) by {
-    count_same(
-      range_list(0, @findings.size),
-      row => waiting.has(row),
-      row => any name in given_names() { @is_due(kind, name, row) },
-    )
-  }
-
-  prove waiting.is_empty() == @is_done(kind)
-  if not waiting.is_empty() or not failures.is_empty() {
-    fail Unfinished { failures, waiting: count_below(waiting, @findings.size) }
-  }
-}
-
-// `BitSet.count` has no claim, so no proof can say what it returns. This visits only the rows in
-// the set, so that a call that leaves few waiting doesn't have to look at each asset.
-fn count_below(rows: BitSet, end: Size) -> Size {
-  claim result == number_below(rows, end)
-
-  var count = 0, next = 0
-  while rows.first_from(next) is some(row) and row < end {
-    invariant 0 <= count <= next <= end and count == number_below(rows, next)
-
-    proof skips_a_gap(rows, next, row)
-    count += 1
-    next = row + 1
-  }
-
-  count
-}
-
-spec fn number_below(rows: BitSet, end: Int) -> Int {
-  range_list(0, end).count(row => rows.has(row))
-}
-
-proof fn skips_a_gap(rows: BitSet, start: Int, end: Int) {
-  require 0 <= start <= end <= Size.largest(), every row in start..end { not rows.has(row) }
-  claim number_below(rows, end) == number_below(rows, start)
-  decreases end - start
-
-  if start < end { skips_a_gap(rows, start, end - 1) }
-}
-
-// Makes attempts until none is left or the task is canceled, and returns their failures.
-fn Reconciliation.attempt_due(
-  edit self,
-  kind: Kind,
-  stored: Actions,
-  names: [Text],
-) -> List<ActionFailure> {
-  proved require stored.are_named(names) and are_distinct(names)
-
-  waiting = @tally.waiting(kind, names, @missing)
-  var failures = List<ActionFailure>(), next = 0
-  while waiting.first_from(next) is some(row) {
-    invariant failures == failures_so_far() and should_stop never returned true
-    invariant (old self).has_reached(kind, names, next, 0)
-    invariant adds_the_attempts(kind, old @tally, @tally)
-
-    for position, name in names {
-      invariant failures == failures_so_far() and should_stop never returned true
-      invariant (old self).has_reached(kind, names, row, position)
-      invariant adds_the_attempts(kind, old @tally, @tally)
-
-      if not @tally.is_due(kind, name, row, @missing) { continue }
-      if should_stop() { return failures }
-
-      // It's recorded first, so that nothing an action does can lead to a second attempt.
-      @tally.record(kind, name, row)
-      if stored.attempt(name, row, position, @findings) is some(failure) { failures.push(failure) }
-    }
-
-    next = row + 1
-  }
-
-  prove every row in 0..@findings.size {
-    every name in names {
-      if (old self).is_due(kind, name, row) {
-        waiting.has(row) and Actions.attempt(_, name, row) called
-      }
-    }
-  }
-
-  prove every row in 0..@findings.size {
-    every name in names { not @is_due(kind, name, row) }
-  }
-
-  failures
-}
-
-// Whether the attempts so far are just those that were due, up to this row and position.
-spec fn Reconciliation.has_reached(
-  self,
-  kind: Kind,
-  names: [Text],
-  row: Int,
-  position: Int,
-) -> Bool {
-  every name: Text {
-    every at: Size {
-      (Actions.attempt(_, name, at) called)
-        == (@is_due(kind, name, at)
-          and ((at < row and names.has(name)) or (at == row and names[..position].has(name))))
-    }
-  }
-}
-
-spec fn adds_the_attempts(kind: Kind, earlier: Tally, later: Tally) -> Bool {
-  every any_kind: Kind {
-    every name: Text {
-      every row: Int {
-        later.has(any_kind, name, row)
-          == (earlier.has(any_kind, name, row)
-            or (any_kind == kind
-              and 0 <= row <= Size.largest()
-              and Actions.attempt(_, name, row) called))
-      }
-    }
-  }
-}
-
-// A canceled task's waits all fail, so going on would use up every action that's left for nothing.
-// It yields since another task's cancel only arrives at a wait, and the actions may never wait.
-fn should_stop() -> Bool { not tasks.yield_now() }

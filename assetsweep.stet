@@ -9,6 +9,10 @@ import bitset { BitSet }
 import runs
 import tasks
 import ./actions { are_distinct, first_repeat, is_first_repeat }
+import ./changes {
+  are_in_order, are_the_changes, is_missing, missing_rows, never_goes_back, only_moves_on,
+  update_status, update_statuses,
+}
 import ./labels { after_retag }
 import ./row_count { count_below, number_below }
 import ./survey {
@@ -27,6 +31,7 @@ pub type Finding = survey.Finding
 pub type DuplicateTag = survey.DuplicateTag
 pub type NoSuchAsset = survey.NoSuchAsset
 pub type TagInUse = survey.TagInUse
+pub type Change = changes.Change
 pub type RoomToWalk = walks.RoomToWalk
 pub type Actions = actions.Actions
 pub type Withdrawals = actions.Withdrawals
@@ -100,17 +105,10 @@ pub unique type Reconciliation {
     }
   }
 
-spec fn is_missing(row: Int, findings: [Finding]) -> Bool {
-  0 <= row < findings.size and findings[row].status == :missing
-}
-
 // Whether a sweep read this row's present tag or an earlier one.
 spec fn Reconciliation.was_seen(self, row: Int) -> Bool {
   any tag in @survey.tags_of(row) { was_read(tag, @survey.all_sweeps()) }
 }
-
-// An asset whose status was changed by adding sweeps, or by a retag.
-pub data Change { asset: Asset, old_status: Status, new_status: Status }
 
 // What `fire` and `withdraw` fail with, once they've tried all that they can.
 pub data Unfinished {
@@ -174,17 +172,6 @@ spec fn follows_the_table(finding: Finding, tags: [Text], sweeps: [Sweep]) -> Bo
     and (status == :misplaced) == (is_swept and is_read and not is_at_home)
 }
 
-fn missing_rows(findings: [Finding]) -> BitSet {
-  claim every row: Int { result.has(row) == is_missing(row, findings) }
-
-  var rows = BitSet.new()
-  for row, finding in findings {
-    if finding.status == :missing { rows.add(row) }
-  }
-
-  rows
-}
-
 // Adds follow-up sweeps, as if `reconcile` had been given them after the others. Returns each asset
 // whose status now differs, in the register's order. It runs no action, and forgets none.
 pub fn Reconciliation.add_sweeps(edit self, sweeps: [Sweep]) -> List<Change> uses nothing {
@@ -200,13 +187,7 @@ pub fn Reconciliation.add_sweeps(edit self, sweeps: [Sweep]) -> List<Change> use
   claim identical(@tally, old @tally) and Actions.attempt never called
 
   // It reports just the assets whose status differs, once each, in the register's order.
-  claim every change in result { is_a_change(change, old @findings, @findings) }
-  claim every row, finding in old @findings {
-    Finding { asset, status } = finding
-    status == @findings[row].status
-      or result.has(Change { asset, old_status: status, new_status: @findings[row].status })
-  }
-
+  claim are_the_changes(result, old @findings, @findings)
   claim are_in_order(result, @survey.register())
 
   // The harm: an asset that has turned up is never chased again because of a later sweep.
@@ -215,97 +196,15 @@ pub fn Reconciliation.add_sweeps(edit self, sweeps: [Sweep]) -> List<Change> use
   }
 
   spec earlier = @findings
-  rows = @survey.add_sweeps(sweeps, @findings).list()
-  prove every j in 0..rows.size {
-    every i in 0..j { rows[i] < rows[j] }
-  }
-
-  var changes = List<Change>()
-  spec var changed = List<Size>()
-  for at, row in rows {
-    invariant every other, finding in @findings {
-      finding.asset == earlier[other].asset
-        and if rows[..at].has(other) {
-          is_right(finding, @survey.tags_of(other), @survey.all_sweeps())
-        } else {
-          finding.status == earlier[other].status
-        }
-    }
-
-    invariant every other: Int { @missing.has(other) == is_missing(other, @findings) }
-    invariant changed.size == changes.size and every i, other in changed {
-      other < earlier.size
-        and (at == rows.size or other < rows[at])
-        and changes[i].asset == earlier[other].asset
-        and changes[i].old_status == earlier[other].status
-        and changes[i].new_status == @findings[other].status
-        and changes[i].old_status != changes[i].new_status
-    }
-
-    invariant every j in 0..changed.size {
-      every i in 0..j { changed[i] < changed[j] }
-    }
-
-    invariant every other, finding in @findings {
-      finding.status == earlier[other].status or changed.has(other)
-    }
-
-    old_status = @findings[row].status
-    new_status = @survey.status_at(row)
-    if new_status == old_status { continue }
-
-    changes.push(Change { asset: @findings[row].asset, old_status, new_status })
-    spec changed = changed + [row]
-    @findings[row].status = new_status
-    if new_status == :missing { @missing.add(row) } else { @missing.remove(row) }
-  }
-
-  prove @survey.agrees_with(@findings)
+  stale = @survey.add_sweeps(sweeps, @findings)
+  changed = update_statuses(@survey, stale, edit @findings, edit @missing)
   prove every row, finding in earlier {
     never_goes_back(finding.status, @findings[row].status)
   } by {
     only_moves_on(finding, @findings[row], @survey.tags_of(row), (old @survey).all_sweeps(), sweeps)
   }
 
-  changes
-}
-
-spec fn is_a_change(change: Change, earlier: [Finding], later: [Finding]) -> Bool {
-  change.old_status != change.new_status
-    and earlier.has(Finding { asset: change.asset, status: change.old_status })
-    and later.has(Finding { asset: change.asset, status: change.new_status })
-}
-
-spec fn are_in_order(changes: [Change], register: [Asset]) -> Bool {
-  every j in 0..changes.size {
-    every i in 0..j {
-      every a, first in register {
-        every b, second in register {
-          if first == changes[i].asset and second == changes[j].asset { a < b }
-        }
-      }
-    }
-  }
-}
-
-spec fn never_goes_back(earlier: Status, later: Status) -> Bool {
-  match earlier {
-    :unchecked => true
-    :missing => later != :unchecked
-    :misplaced | :found => later is :misplaced | :found
-  }
-}
-
-proof fn only_moves_on(
-  earlier: Finding,
-  later: Finding,
-  tags: [Text],
-  sweeps: [Sweep],
-  more: [Sweep],
-) {
-  require earlier.asset == later.asset
-  require is_right(earlier, tags, sweeps) and is_right(later, tags, sweeps + more)
-  claim never_goes_back(earlier.status, later.status)
+  changed
 }
 
 // Gives the asset that has `tag` a new one, and returns its change of status, if there is one.
@@ -366,14 +265,7 @@ pub fn Reconciliation.retag(edit self, tag: Str, new_tag: Str) -> Change?
 
   row = @survey.retag(tag, new_tag)
   @findings[row].asset.tag = new_tag
-
-  old_status = @findings[row].status
-  new_status = @survey.status_at(row)
-  if new_status == old_status { return none }
-
-  @findings[row].status = new_status
-  if new_status == :missing { @missing.add(row) } else { @missing.remove(row) }
-  Change { asset: @findings[row].asset, old_status, new_status }
+  update_status(@survey, row, edit @findings, edit @missing)
 }
 
 // Returns the assets that have this status, in the register's order.

@@ -105,6 +105,36 @@ pub unique type Reconciliation {
     }
   }
 
+  // A call is refused exactly when it repeats a name, and then it does nothing.
+  claim every pub method except [add_sweeps, retag] {
+    (fails DuplicateAction { .. }) == not are_distinct(given_names())
+  }
+  claim every pub method except [add_sweeps, retag] {
+    if fails DuplicateAction { name } {
+      is_first_repeat(name, given_names()) and Actions.attempt never called
+    }
+  }
+
+  // It reports just its own failures.
+  claim every pub method except [add_sweeps, retag] {
+    if fails Unfinished { failures, .. } { failures == failures_so_far() }
+  }
+
+  // Each attempt is the first that's left of this call's: by asset, and then in the order added.
+  claim every pub method except [add_sweeps, retag] {
+    before Actions.attempt(_, name, row, position, findings) {
+      row < findings.size
+        and (old self).is_next(kind_for(findings[row].status), name, row, position)
+    }
+  }
+
+  // The harm: no ticket is opened or closed twice, by this call alone or by it and an earlier one.
+  claim every pub method except [add_sweeps, retag] {
+    before Actions.attempt(_, name, row, _, findings) {
+      row < findings.size and (old self).is_first_try(kind_for(findings[row].status), name, row)
+    }
+  }
+
 // Whether a sweep read this row's present tag or an earlier one.
 spec fn Reconciliation.was_seen(self, row: Int) -> Bool {
   any tag in @survey.tags_of(row) { was_read(tag, @survey.all_sweeps()) }
@@ -317,37 +347,16 @@ pub fn Reconciliation.rooms_to_walk(self) -> List<RoomToWalk> {
 // a later call.
 pub fn Reconciliation.fire(edit self, set_up: scope fn(edit Actions))
     fails Unfinished | DuplicateAction uses tasks {
-  // A call is refused exactly when it repeats a name, and then it does nothing.
-  claim (fails DuplicateAction { .. }) == not are_distinct(given_names())
-  claim if fails DuplicateAction { name } {
-    is_first_repeat(name, given_names()) and Actions.attempt never called
-  }
-
-  // Each attempt is the first that's left of this call's: by asset, and then in the order added.
-  claim before Actions.attempt(_, name, row, position, _) {
-    (old self).is_next(:action, name, row, position)
-  }
-
-  // Only a cancel leaves an asset waiting, and the caller is told.
-  claim if are_distinct(given_names()) {
-    @is_done(:action) or (fails and should_stop returned true)
-  }
-
-  // It fails exactly when something is left undone, and says just what.
-  claim succeeds
-    == (are_distinct(given_names()) and @is_done(:action) and failures_so_far().is_empty())
-  claim if fails Unfinished { failures, waiting } {
-    failures == failures_so_far() and waiting == @number_waiting(:action)
-  }
+  // It fails exactly when something is left undone. Its other claims are below Reconciliation.
+  claim succeeds == @has_finished(:action)
+  claim @is_done(:action) or (fails and was_refused_or_canceled())
+  claim if fails Unfinished { waiting, .. } { waiting == @number_waiting(:action) }
 
   // The harm: no ticket is opened for an asset that isn't missing.
   claim before Actions.attempt(_, _, row, _, findings) {
     row < findings.size
       and (old @findings).has(Finding { asset: findings[row].asset, status: :missing })
   }
-
-  // The other harm: no ticket is opened twice, by this call alone or by it and an earlier one.
-  claim before Actions.attempt(_, name, row, _, _) { (old self).is_first_try(:action, name, row) }
 
   runs.keeping(() => {
     var stored = Actions.new()
@@ -362,28 +371,10 @@ pub fn Reconciliation.fire(edit self, set_up: scope fn(edit Actions))
 // `fire`.
 pub fn Reconciliation.withdraw(edit self, set_up: scope fn(edit Withdrawals))
     fails Unfinished | DuplicateAction uses tasks {
-  // A call is refused exactly when it repeats a name, and then it does nothing.
-  claim (fails DuplicateAction { .. }) == not are_distinct(given_names())
-  claim if fails DuplicateAction { name } {
-    is_first_repeat(name, given_names()) and Actions.attempt never called
-  }
-
-  // Each attempt is the first that's left of this call's: by asset, and then in the order added.
-  claim before Actions.attempt(_, name, row, position, _) {
-    (old self).is_next(:withdrawal, name, row, position)
-  }
-
-  // Only a cancel leaves an asset waiting, and the caller is told.
-  claim if are_distinct(given_names()) {
-    @is_done(:withdrawal) or (fails and should_stop returned true)
-  }
-
-  // It fails exactly when something is left undone, and says just what.
-  claim succeeds
-    == (are_distinct(given_names()) and @is_done(:withdrawal) and failures_so_far().is_empty())
-  claim if fails Unfinished { failures, waiting } {
-    failures == failures_so_far() and waiting == @number_waiting(:withdrawal)
-  }
+  // It fails exactly when something is left undone. Its other claims are below Reconciliation.
+  claim succeeds == @has_finished(:withdrawal)
+  claim @is_done(:withdrawal) or (fails and was_refused_or_canceled())
+  claim if fails Unfinished { waiting, .. } { waiting == @number_waiting(:withdrawal) }
 
   // The harm: nobody is told to stop looking for an asset that no reader saw, or that they were
   // never asked to look for.
@@ -392,11 +383,6 @@ pub fn Reconciliation.withdraw(edit self, set_up: scope fn(edit Withdrawals))
       and findings[row].status is :found | :misplaced
       and (old self).was_seen(row)
       and (old @tally).has(:action, name, row)
-  }
-
-  // The other harm: no ticket is closed twice, by this call alone or by it and an earlier one.
-  claim before Actions.attempt(_, name, row, _, _) {
-    (old self).is_first_try(:withdrawal, name, row)
   }
 
   runs.keeping(() => {

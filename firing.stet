@@ -113,6 +113,16 @@ spec fn failures_so_far() -> [ActionFailure] {
   Actions.attempt.calls.filter_map(call => call.result else none)
 }
 
+// Whether this call was accepted, and has tried all that was due with no failure.
+spec fn Reconciliation.has_finished(self, kind: Kind) -> Bool {
+  are_distinct(given_names()) and @is_done(kind) and failures_so_far().is_empty()
+}
+
+// These are the only reasons for which a call may leave an asset waiting.
+spec fn was_refused_or_canceled() -> Bool {
+  not are_distinct(given_names()) or should_stop returned true
+}
+
 // Whether none of this call's names is still due for any asset.
 spec fn Reconciliation.is_done(self, kind: Kind) -> Bool {
   every row in 0..@findings.size {

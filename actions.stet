@@ -14,7 +14,6 @@ DuplicateAction is Shown {
   fn text(self) -> Text { "more than one action has the name {@name}" }
 }
 
-// A later function can't be generic in its failure, so `add` gives them all the same one.
 type Action { name: Text, run: later fn(Asset, Status) fails ActionFailure }
 
 pub type Actions { stored: List<Action> }
@@ -29,9 +28,16 @@ pub fn Actions.add<E: Shown>(edit self, name: Str, action: concurrent fn(Asset) 
   claim @stored.size == old @stored.size + 1 and (old @stored).is_prefix_of(@stored)
   claim @stored[old @stored.size].name == name
 
+  @store(name, (asset, _) => action(asset))
+}
+
+// A later function can't be generic in its failure, so this gives them all the same one.
+fn Actions.store<E: Shown>(edit self, name: Str, action: concurrent fn(Asset, Status) fails E) {
+  from action
+
   @stored.push(Action {
     name,
-    run: (asset, _) => action(asset) catch cause {
+    run: (asset, status) => action(asset, status) catch cause {
       fail ActionFailure { tag: asset.tag, action: name, reason: "{cause}" }
     },
   })
@@ -55,12 +61,7 @@ pub fn Withdrawals.add<E: Shown>(
   claim (old @actions.stored).is_prefix_of(@actions.stored)
   claim @actions.stored[old @actions.stored.size].name == name
 
-  @actions.stored.push(Action {
-    name,
-    run: (asset, status) => withdrawal(asset, status) catch cause {
-      fail ActionFailure { tag: asset.tag, action: name, reason: "{cause}" }
-    },
-  })
+  @actions.store(name, withdrawal)
 }
 
 // Returns the actions' names, in the order that they were added.

@@ -358,6 +358,8 @@ pub fn Reconciliation.fire(edit self, set_up: scope fn(edit Actions))
       and (old @findings).has(Finding { asset: findings[row].asset, status: :missing })
   }
 
+  // Actions are stored as later functions, which can only be made and called inside a scope.
+  // `runs.keeping` opens one, so they last for just this call.
   runs.keeping(() => {
     var stored = Actions.new()
     set_up(edit stored)
@@ -385,6 +387,7 @@ pub fn Reconciliation.withdraw(edit self, set_up: scope fn(edit Withdrawals))
       and (old @tally).has(:action, name, row)
   }
 
+  // Withdrawals are later functions too, so they need a scope as `fire`'s actions do.
   runs.keeping(() => {
     var stored = Withdrawals.new()
     set_up(edit stored)

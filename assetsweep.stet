@@ -13,11 +13,11 @@ import ./changes {
   are_in_order, are_the_changes, is_missing, missing_rows, never_goes_back, only_moves_on,
   update_status, update_statuses,
 }
-import ./labels { after_retag }
+import ./tag_index { after_retag }
 import ./row_count { count_below, number_below }
 import ./survey {
-  Survey, has_distinct_tags, is_covered, is_registered, is_repeated, is_right, was_read, was_seen,
-  was_seen_in,
+  Survey, has_distinct_tags, is_covered, is_registered, is_repeated, is_right, was_read,
+  was_read_in,
 }
 import ./tally { Kind, Tally }
 import ./walks
@@ -62,7 +62,8 @@ pub unique type Reconciliation {
   // An asset is missing exactly when its room was covered and none of its tags was read.
   claim every row, finding in @findings {
     (finding.status == :missing)
-      == (is_covered(finding.asset.room, @survey.all_sweeps()) and not @was_seen(row))
+      == (is_covered(finding.asset.room, @survey.all_sweeps())
+        and not was_read(@survey.tags_of(row), @survey.all_sweeps()))
   }
   claim every row: Int { @missing.has(row) == is_missing(row, @findings) }
   claim every name: Text {
@@ -75,11 +76,13 @@ pub unique type Reconciliation {
   claim every pub method except [add_sweeps, retag] { identical(@survey, old @survey) }
   claim every pub method except [add_sweeps, retag] { @findings == old @findings }
 
-  // The harm: nobody is chased for an asset that a reader saw. `retag` claims the same, unless it's
+  // The harm: nobody is chased for an asset that a sweep read. `retag` claims the same, unless it's
   // undoing that asset's retags.
   claim every pub method except [retag] {
     every row, finding in @findings {
-      if (old self).was_seen(row) { @was_seen(row) and finding.status != :missing }
+      if was_read((old @survey).tags_of(row), (old @survey).all_sweeps()) {
+        was_read(@survey.tags_of(row), @survey.all_sweeps()) and finding.status != :missing
+      }
     }
   }
 
@@ -135,11 +138,6 @@ pub unique type Reconciliation {
     }
   }
 
-// Whether a sweep read this row's present tag or an earlier one.
-spec fn Reconciliation.was_seen(self, row: Int) -> Bool {
-  any tag in @survey.tags_of(row) { was_read(tag, @survey.all_sweeps()) }
-}
-
 // What `fire` and `withdraw` fail with, once they've tried all that they can.
 pub data Unfinished {
   failures: List<ActionFailure>,
@@ -178,7 +176,7 @@ pub fn reconcile(register: [Asset], sweeps: [Sweep]) -> Reconciliation fails Dup
     every finding in result.findings { follows_the_table(finding, [finding.asset.tag], sweeps) }
   }
 
-  // The harm, in terms of the inputs alone: nobody is chased for an asset that a reader saw.
+  // The harm, in terms of the inputs alone: nobody is chased for an asset that a sweep read.
   claim if succeeds {
     every sweep in sweeps {
       every asset in result.assets(:missing) { not sweep.tags.has(asset.tag) }
@@ -194,8 +192,8 @@ pub fn reconcile(register: [Asset], sweeps: [Sweep]) -> Reconciliation fails Dup
 spec fn follows_the_table(finding: Finding, tags: [Text], sweeps: [Sweep]) -> Bool {
   Finding { asset, status } = finding
   is_swept = is_covered(asset.room, sweeps)
-  is_read = was_seen(tags, sweeps)
-  is_at_home = was_seen_in(asset.room, tags, sweeps)
+  is_read = was_read(tags, sweeps)
+  is_at_home = was_read_in(asset.room, tags, sweeps)
   (status == :missing) == (is_swept and not is_read)
     and (status == :unchecked) == (not is_swept)
     and (status == :found) == is_at_home
@@ -286,10 +284,11 @@ pub fn Reconciliation.retag(edit self, tag: Str, new_tag: Str) -> Change?
     }
   }
 
-  // The harm: short of an undo, nobody is chased for an asset that a reader saw.
+  // The harm: short of an undo, nobody is chased for an asset that a sweep read.
   claim every row, finding in @findings {
-    if (old self).was_seen(row) and not (old @survey).tags_of(row).has(new_tag) {
-      @was_seen(row) and finding.status != :missing
+    if was_read((old @survey).tags_of(row), (old @survey).all_sweeps())
+        and not (old @survey).tags_of(row).has(new_tag) {
+      was_read(@survey.tags_of(row), @survey.all_sweeps()) and finding.status != :missing
     }
   }
 
@@ -325,7 +324,7 @@ pub fn Reconciliation.sweeps_that_read(self, tag: Str) -> List<read Sweep> {
 // Returns the tags that were read but belong to no asset, once each, in the order first read.
 pub fn Reconciliation.unknown_tags(self) -> List<Text> {
   claim every tag: Text {
-    result.has(tag) == (was_read(tag, @survey.all_sweeps()) and not @survey.knows(tag))
+    result.has(tag) == (was_read([tag], @survey.all_sweeps()) and not @survey.knows(tag))
   }
 
   claim result.all_distinct(tag => tag)
@@ -378,12 +377,12 @@ pub fn Reconciliation.withdraw(edit self, set_up: scope fn(edit Withdrawals))
   claim @is_done(:withdrawal) or (fails and was_refused_or_canceled())
   claim if fails Unfinished { waiting, .. } { waiting == @number_waiting(:withdrawal) }
 
-  // The harm: nobody is told to stop looking for an asset that no reader saw, or that they were
+  // The harm: nobody is told to stop looking for an asset that no sweep read, or that they were
   // never asked to look for.
   claim before Actions.attempt(_, name, row, _, findings) {
     row < findings.size
       and findings[row].status is :found | :misplaced
-      and (old self).was_seen(row)
+      and was_read((old @survey).tags_of(row), (old @survey).all_sweeps())
       and (old @tally).has(:action, name, row)
   }
 

@@ -3,7 +3,7 @@
 
 import bitset { BitSet }
 import idmap { Groups, Id, IdMap, ManyToMany, NamedIdMap }
-import ./labels { Labels, after_retag }
+import ./tag_index { TagIndex, after_retag }
 
 // One row of the register. `room` is where the asset is recorded as being.
 pub data Asset { tag: Text, room: Text, custodian: Text? = none }
@@ -46,7 +46,7 @@ type Room { name: Text, is_covered: Bool = false }
 // `rooms` has only those that the register names, since covering any other settles nothing.
 pub type Survey {
   assets: IdMap<Asset> = IdMap.new(),
-  labels: Labels = Labels.new(),
+  tag_index: TagIndex = TagIndex.new(),
   rooms: NamedIdMap<Text, Room> = NamedIdMap.new(),
   sweeps: IdMap<Sweep> = IdMap.new(),
   homes: Groups<Room, Asset> = Groups.new(),
@@ -59,9 +59,9 @@ pub type Survey {
   claim @homes.joins(@rooms.by_id, @assets)
   claim @covers.joins(@sweeps, @rooms.by_id)
 
-  // Each asset's last label is its present tag.
-  claim @labels.by_row.size == @assets.values.size
-  claim every row, asset in @assets.values { @labels.of(row).last() == asset.tag }
+  // Each asset's last tag is its present one.
+  claim @tag_index.by_row.size == @assets.values.size
+  claim every row, asset in @assets.values { @tag_index.tags_of(row).last() == asset.tag }
 
   // A room is found by its name.
   claim every id: Id<Room> {
@@ -106,20 +106,16 @@ pub spec fn is_covered(room: Text, sweeps: [Sweep]) -> Bool {
   any sweep in sweeps { sweep.rooms.has(room) }
 }
 
-pub spec fn was_read(tag: Text, sweeps: [Sweep]) -> Bool {
-  any sweep in sweeps { sweep.tags.has(tag) }
-}
-
 pub spec fn reads_any(sweep: Sweep, tags: [Text]) -> Bool {
   any tag in tags { sweep.tags.has(tag) }
 }
 
-// Whether a sweep read an asset that has these tags.
-pub spec fn was_seen(tags: [Text], sweeps: [Sweep]) -> Bool {
+// Whether a sweep read any of these tags, such as those of one asset.
+pub spec fn was_read(tags: [Text], sweeps: [Sweep]) -> Bool {
   any sweep in sweeps { reads_any(sweep, tags) }
 }
 
-pub spec fn was_seen_in(room: Text, tags: [Text], sweeps: [Sweep]) -> Bool {
+pub spec fn was_read_in(room: Text, tags: [Text], sweeps: [Sweep]) -> Bool {
   any sweep in sweeps { sweep.rooms.has(room) and reads_any(sweep, tags) }
 }
 
@@ -139,11 +135,11 @@ pub spec fn has_distinct_tags(assets: [Asset]) -> Bool {
 
 pub spec fn is_right(finding: Finding, tags: [Text], sweeps: [Sweep]) -> Bool {
   is_swept = is_covered(finding.asset.room, sweeps)
-  is_at_home = was_seen_in(finding.asset.room, tags, sweeps)
+  is_at_home = was_read_in(finding.asset.room, tags, sweeps)
   match finding.status {
     :found => is_swept and is_at_home
-    :misplaced => is_swept and was_seen(tags, sweeps) and not is_at_home
-    :missing => is_swept and not was_seen(tags, sweeps)
+    :misplaced => is_swept and was_read(tags, sweeps) and not is_at_home
+    :missing => is_swept and not was_read(tags, sweeps)
     :unchecked => not is_swept
   }
 }
@@ -152,7 +148,7 @@ pub spec fn Survey.register(self) -> [Asset] { @assets.values }
 pub spec fn Survey.all_sweeps(self) -> [Sweep] { @sweeps.values }
 
 // A row's earlier tags, oldest first, and then its present one.
-pub spec fn Survey.tags_of(self, row: Int) -> [Text] { @labels.of(row) }
+pub spec fn Survey.tags_of(self, row: Int) -> [Text] { @tag_index.tags_of(row) }
 
 // Whether this is any asset's present tag or an earlier one.
 pub spec fn Survey.knows(self, tag: Text) -> Bool {
@@ -177,7 +173,7 @@ fn Survey.row_of(self, tag: Str) -> Size? {
   claim every row, asset in @register() { (result == row) == (asset.tag == tag) }
   claim if result is some(row) { row < @register().size }
 
-  row = try @labels.owner(tag)
+  row = try @tag_index.owner(tag)
   if @assets.values[row].tag == tag { row } else { none }
 }
 
@@ -223,9 +219,9 @@ fn Survey.add_asset(edit self, asset: Asset) fails DuplicateTag {
   claim fails == (old self).knows(asset.tag)
   claim if succeeds { @register() == (old self).register() + [asset] }
 
-  if @labels.owner(asset.tag) is not none { fail DuplicateTag { tag: asset.tag } }
+  if @tag_index.owner(asset.tag) is not none { fail DuplicateTag { tag: asset.tag } }
 
-  @labels.add_row(asset.tag)
+  @tag_index.add_row(asset.tag)
   id = @assets.add(asset)
   room = @rooms.find_or_add_by(asset.room, _ => Room { name: asset.room })
   @homes.put(room, id)
@@ -374,7 +370,7 @@ fn Survey.mark_turned_up(self, sweep: Sweep, findings: [Finding], edit rows: Bit
       }
     }
 
-    row = @labels.owner(tag) else continue
+    row = @tag_index.owner(tag) else continue
     is_news = match findings[row].status {
       :missing => true
       :misplaced => rooms.has(findings[row].asset.room)
@@ -419,9 +415,9 @@ pub fn Survey.retag(edit self, tag: Str, new_tag: Str) -> Size fails NoSuchAsset
 
   row = @row_of(tag) else fail NoSuchAsset { tag }
   if new_tag == tag { return row }
-  if @labels.owner(new_tag) is some(owner) and owner != row { fail TagInUse { tag: new_tag } }
+  if @tag_index.owner(new_tag) is some(owner) and owner != row { fail TagInUse { tag: new_tag } }
 
-  @labels.retag(row, new_tag)
+  @tag_index.retag(row, new_tag)
   @assets.at(@assets.id_at(row)).tag = new_tag
   row
 }
@@ -433,14 +429,15 @@ pub fn Survey.status_at(self, row: Size) -> Status {
   room = @home_of(@assets.id_at(row))
   if not @rooms.at(room).is_covered { return :unchecked }
 
-  if @is_seen_in(room, row) { return :found }
-  if @is_seen(row) { :misplaced } else { :missing }
+  if @row_was_read_in(room, row) { return :found }
+  if @row_was_read(row) { :misplaced } else { :missing }
 }
 
-fn Survey.is_seen(self, row: Size) -> Bool {
-  claim result == was_seen(@tags_of(row), @all_sweeps())
+// Works out `was_read` for a row from `readers`, without searching the sweeps.
+fn Survey.row_was_read(self, row: Size) -> Bool {
+  claim result == was_read(@tags_of(row), @all_sweeps())
 
-  for tag in @labels.of(row) {
+  for tag in @tag_index.tags_of(row) {
     if @readers_of(tag).first() is some(at) {
       // It spares an importer a long search.
       prove reads_any(@all_sweeps()[at], @tags_of(row))
@@ -451,16 +448,18 @@ fn Survey.is_seen(self, row: Size) -> Bool {
   false
 }
 
-fn Survey.is_seen_in(self, room: Id<Room>, row: Size) -> Bool {
+// Does the same for `was_read_in`.
+fn Survey.row_was_read_in(self, room: Id<Room>, row: Size) -> Bool {
   proved require @rooms.has(room)
-  claim result == was_seen_in(@rooms.at(room).name, @tags_of(row), @all_sweeps())
+  claim result == was_read_in(@rooms.at(room).name, @tags_of(row), @all_sweeps())
 
   // It spares an importer a long search.
   prove every at, sweep in @sweeps.values {
     @covers.has(@sweeps.id_at(at), room) == sweep.rooms.has(@rooms.at(room).name)
   }
 
-  @labels.of(row).any(tag => @readers_of(tag).any(at => @covers.has(@sweeps.id_at(at), room)))
+  @tag_index.tags_of(row)
+    .any(tag => @readers_of(tag).any(at => @covers.has(@sweeps.id_at(at), room)))
 }
 
 // Returns a finding for each asset, in the register's order.
@@ -499,7 +498,7 @@ fn Survey.readers_of_row(self, row: Size) -> List<Size> {
     result.has(at) == (at < @all_sweeps().size and reads_any(@all_sweeps()[at], @tags_of(row)))
   }
 
-  tags = @labels.of(row)
+  tags = @tag_index.tags_of(row)
   var positions = List<Size>()
   for done, tag in tags {
     invariant every at: Size {
@@ -516,7 +515,7 @@ fn Survey.readers_of_row(self, row: Size) -> List<Size> {
 
 pub fn Survey.unknown_tags(self) -> List<Text> {
   claim every tag: Text {
-    result.has(tag) == (was_read(tag, @all_sweeps()) and not @knows(tag))
+    result.has(tag) == (was_read([tag], @all_sweeps()) and not @knows(tag))
   }
 
   claim result.all_distinct(tag => tag)
@@ -525,16 +524,16 @@ pub fn Survey.unknown_tags(self) -> List<Text> {
   for done, sweep in @sweeps.values {
     invariant every other: Text {
       unknown.has(other)
-        == (@labels.owner(other) is none and was_read(other, @sweeps.values[..done]))
+        == (@tag_index.owner(other) is none and was_read([other], @sweeps.values[..done]))
     }
 
     for at, tag in sweep.tags {
       invariant every other: Text {
-        is_seen = was_read(other, @sweeps.values[..done]) or sweep.tags[..at].has(other)
-        unknown.has(other) == (@labels.owner(other) is none and is_seen)
+        was_read_so_far = was_read([other], @sweeps.values[..done]) or sweep.tags[..at].has(other)
+        unknown.has(other) == (@tag_index.owner(other) is none and was_read_so_far)
       }
 
-      if @labels.owner(tag) is none { _ = unknown.add(tag) }
+      if @tag_index.owner(tag) is none { _ = unknown.add(tag) }
     }
   }
 

@@ -5,7 +5,7 @@
 data Place { row: Size, index: Size }
 
 // Each row has its earlier tags, oldest first, and then its present one.
-pub type Labels { pub readonly by_row: List<List<Text>>, places: Map<Text, Place> }
+pub type TagIndex { pub readonly by_row: List<List<Text>>, places: Map<Text, Place> }
   // No tag, present or earlier, belongs to two assets, so one read never clears two.
   claim every j in 0..@by_row.size {
     every i in 0..j {
@@ -27,23 +27,27 @@ pub type Labels { pub readonly by_row: List<List<Text>>, places: Map<Text, Place
     }
   }
 
-pub fn Labels.new() -> Labels { Labels { by_row: [], places: Map() } }
+pub fn TagIndex.new() -> TagIndex { TagIndex { by_row: [], places: Map() } }
 
-pub fn Labels.of(self, row: Int) -> [Text] { @by_row.get(row) else [] }
+pub fn TagIndex.tags_of(self, row: Int) -> [Text] { @by_row.get(row) else [] }
 
 // Returns the row that has this as its present tag or an earlier one.
-pub fn Labels.owner(self, tag: Str) -> Size? {
-  claim every row: Int { (result == row) == @of(row).has(tag) }
+pub fn TagIndex.owner(self, tag: Str) -> Size? {
+  claim every row: Int { (result == row) == @tags_of(row).has(tag) }
 
   @places.get(tag)?.row
 }
 
 // Adds a row, whose only tag this is.
-pub fn Labels.add_row(edit self, tag: Str) {
+pub fn TagIndex.add_row(edit self, tag: Str) {
   proved require @owner(tag) is none
   claim @by_row.size == old @by_row.size + 1
   claim every row: Int {
-    if row == old @by_row.size { @of(row) == [tag] } else { @of(row) == (old self).of(row) }
+    if row == old @by_row.size {
+      @tags_of(row) == [tag]
+    } else {
+      @tags_of(row) == (old self).tags_of(row)
+    }
   }
 
   @places[tag] = Place { row: @by_row.size, index: 0 }
@@ -57,11 +61,11 @@ pub spec fn after_retag(tags: [Text], new_tag: Text) -> [Text] {
 }
 
 // Makes this the row's present tag. If it's an earlier one, the tags since then are freed.
-pub fn Labels.retag(edit self, row: Size, new_tag: Str) {
+pub fn TagIndex.retag(edit self, row: Size, new_tag: Str) {
   proved require row < @by_row.size and (@owner(new_tag) is none or @owner(new_tag) == row)
   claim @by_row.size == old @by_row.size
-  claim @of(row) == after_retag((old self).of(row), new_tag)
-  claim every other: Int { other == row or @of(other) == (old self).of(other) }
+  claim @tags_of(row) == after_retag((old self).tags_of(row), new_tag)
+  claim every other: Int { other == row or @tags_of(other) == (old self).tags_of(other) }
 
   if @places.get(new_tag)?.index is some(index) {
     // It spares an importer a long search.

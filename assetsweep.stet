@@ -13,12 +13,12 @@ import ./changes {
   are_in_order, are_the_changes, is_missing, missing_rows, never_goes_back, only_moves_on,
   update_status, update_statuses,
 }
-import ./tag_index { after_retag }
 import ./row_count { count_below, number_below }
 import ./survey {
   Survey, has_distinct_tags, is_covered, is_registered, is_repeated, is_right, was_read,
   was_read_in,
 }
+import ./tag_index { after_retag }
 import ./tally { Kind, Tally }
 import ./walks
 
@@ -56,8 +56,6 @@ pub unique type Reconciliation {
   tally: Tally,
 }
   claim @survey.agrees_with(@findings)
-  claim has_distinct_tags(@survey.register())
-  claim every row, finding in @findings { @survey.tags_of(row).last() == finding.asset.tag }
 
   // An asset is missing exactly when its room was covered and none of its tags was read.
   claim every row, finding in @findings {

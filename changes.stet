@@ -3,7 +3,7 @@
 // they're done.
 
 import bitset { BitSet }
-import ./survey { Asset, Finding, Status, Survey, Sweep, is_right }
+import ./survey { Asset, Finding, Status, Survey, Sweep, has_distinct_tags, is_right }
 
 // An asset whose status was changed by adding sweeps, or by a retag.
 pub data Change { asset: Asset, old_status: Status, new_status: Status }
@@ -31,6 +31,14 @@ pub fn update_status(
   edit missing: BitSet,
 ) -> Change? {
   proved require row < findings.size and findings.size == survey.register().size
+  proved require findings[row].asset == survey.register()[row]
+
+  // These claims keep an importer's proof short, which test/importer.sh explains and checks.
+  claim findings.size == old findings.size
+  claim is_right(findings[row], survey.tags_of(row), survey.all_sweeps())
+  claim every other, finding in old findings {
+    findings[other].asset == finding.asset and (other == row or findings[other] == finding)
+  }
 
   old_status = findings[row].status
   new_status = survey.status_at(row)
@@ -105,6 +113,8 @@ pub fn update_statuses(
     spec changed = changed + [row]
   }
 
+  // This step keeps an importer's proof short, which test/importer.sh explains and checks.
+  proof keeps_the_order(changes, changed, survey.register())
   changes
 }
 
@@ -134,6 +144,16 @@ pub spec fn are_in_order(changes: [Change], register: [Asset]) -> Bool {
       }
     }
   }
+}
+
+proof fn keeps_the_order(changes: [Change], rows: [Size], register: [Asset]) {
+  require has_distinct_tags(register) and rows.size == changes.size
+  require every i, row in rows { row < register.size and changes[i].asset == register[row] }
+  require every j in 0..rows.size {
+    every i in 0..j { rows[i] < rows[j] }
+  }
+
+  claim are_in_order(changes, register)
 }
 
 pub spec fn never_goes_back(earlier: Status, later: Status) -> Bool {

@@ -10,7 +10,7 @@ fn Reconciliation.run(edit self, kind: Kind, stored: Actions) fails Unfinished |
 
   failures = @attempt_due(kind, stored, names)
   waiting = @tally.waiting(kind, names, @missing)
-  prove given_names() == names
+  prove given_names() == names and are_distinct(given_names()) and failures == failures_so_far()
   prove every row: Int {
     waiting.has(row) == any name in names { @is_due(kind, name, row) }
   }
@@ -37,6 +37,9 @@ fn Reconciliation.attempt_due(
   names: [Text],
 ) -> List<ActionFailure> {
   proved require stored.are_named(names) and are_distinct(names)
+
+  // This is why a first try for a row is also a first try for its tag.
+  prove has_distinct_tags(@survey.register())
 
   waiting = @tally.waiting(kind, names, @missing)
   var failures = List<ActionFailure>(), next = 0

@@ -439,7 +439,7 @@ fn Survey.row_was_read(self, row: Size) -> Bool {
 
   for tag in @tag_index.tags_of(row) {
     if @readers_of(tag).first() is some(at) {
-      // It spares an importer a long search.
+      // This step keeps an importer's proof short, which test/importer.sh explains and checks.
       prove reads_any(@all_sweeps()[at], @tags_of(row))
       return true
     }
@@ -453,7 +453,7 @@ fn Survey.row_was_read_in(self, room: Id<Room>, row: Size) -> Bool {
   proved require @rooms.has(room)
   claim result == was_read_in(@rooms.at(room).name, @tags_of(row), @all_sweeps())
 
-  // It spares an importer a long search.
+  // This step keeps an importer's proof short, which test/importer.sh explains and checks.
   prove every at, sweep in @sweeps.values {
     @covers.has(@sweeps.id_at(at), room) == sweep.rooms.has(@rooms.at(room).name)
   }

@@ -68,12 +68,12 @@ pub fn TagIndex.retag(edit self, row: Size, new_tag: Str) {
   claim every other: Int { other == row or @tags_of(other) == (old self).tags_of(other) }
 
   if @places.get(new_tag)?.index is some(index) {
-    // It spares an importer a long search.
+    // This step keeps an importer's proof short, which test/importer.sh explains and checks.
     prove @by_row[row].find(new_tag) == index
 
     undone = @by_row[row].split_off(index + 1)
     for done, tag in undone {
-      // It spares an importer a long search.
+      // This step keeps an importer's proof short, which test/importer.sh explains and checks.
       invariant every other: Text {
         @places.get(other)
           == if undone[..done].has(other) { none } else { (old @places).get(other) }

@@ -1,7 +1,11 @@
 #!/bin/sh
-# An importer proves the claims that rule out our panics all over again, without proofs/found/ or
-# this machine's cache. So they have to pass in a program that makes every call, and without a long
-# search, since a proof that needs one may be lost in another program.
+# Releases a program that imports the package and makes every call.
+#
+# Such a release proves the claims that rule out our panics all over again. If the prover needs a
+# long search to find a proof, it saves the result in proofs/found/, but `stet add` doesn't copy
+# that folder. The importer's own search may then give up, and its release would fail. So this test
+# fails if any proof takes a long search. To mend that, give the function that it names a `prove`
+# step, an invariant or a claim on its helper, to state the fact that the prover was searching for.
 set -e
 package=$(pwd)
 folder=$(mktemp -d)

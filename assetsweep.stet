@@ -47,7 +47,8 @@ claim never uses Tally.new except [reconcile]
 
 // It's unique because a copy could fire for the same assets again.
 pub unique type Reconciliation {
-  // One for each asset, in the register's order.
+  // One for each asset, in the register's order. Callers read this field directly, so it has its
+  // own copy of each asset, whose tag `retag` keeps up to date.
   pub readonly findings: List<Finding>,
   survey: Survey,
 

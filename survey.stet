@@ -1,5 +1,10 @@
 // Links the register's assets to their rooms, and the sweeps to both, and decides from those links
 // what became of each asset.
+//
+// An asset is known by its row in the register, and a sweep by its position among the sweeps, since
+// those can index a list or a bit set, and give the order of the answers. Use an id only to make or
+// follow a link in `homes` or `covers`, and convert with `id_at` and `position_of`. No id leaves
+// this module, and nothing is ever removed, so rows and positions don't change.
 
 import bitset { BitSet }
 import idmap { Groups, Id, IdMap, ManyToMany, NamedIdMap }
@@ -43,10 +48,15 @@ TagInUse is Shown {
 // The flag saves listing a room's sweeps again for each of its assets.
 type Room { name: Text, is_covered: Bool = false }
 
-// `rooms` has only those that the register names, since covering any other settles nothing.
 pub type Survey {
+  // The register as it now stands, which the links refer to and the findings are proved against.
   assets: IdMap<Asset> = IdMap.new(),
+
+  // An Asset has no place for earlier tags, and an IdMap can't be searched by tag. The present tags
+  // are here too, so that one lookup finds the asset that a read belongs to.
   tag_index: TagIndex = TagIndex.new(),
+
+  // Only those that the register names, since covering any other settles nothing.
   rooms: NamedIdMap<Text, Room> = NamedIdMap.new(),
   sweeps: IdMap<Sweep> = IdMap.new(),
   homes: Groups<Room, Asset> = Groups.new(),
@@ -87,9 +97,9 @@ pub type Survey {
     }
   }
   claim every tag: Text {
-    every at: Size {
-      has_reader(@readers, tag, at)
-        == (at < @sweeps.values.size and @sweeps.values[at].tags.has(tag))
+    every position: Size {
+      has_reader(@readers, tag, position)
+        == (position < @sweeps.values.size and @sweeps.values[position].tags.has(tag))
     }
   }
   claim every room: Id<Room> {
@@ -98,8 +108,8 @@ pub type Survey {
     }
   }
 
-spec fn has_reader(readers: Map<Text, List<Size>>, tag: Text, at: Size) -> Bool {
-  readers.get(tag) is some(positions) and positions.has(at)
+spec fn has_reader(readers: Map<Text, List<Size>>, tag: Text, position: Size) -> Bool {
+  readers.get(tag) is some(positions) and positions.has(position)
 }
 
 pub spec fn is_covered(room: Text, sweeps: [Sweep]) -> Bool {
@@ -196,16 +206,16 @@ pub fn Survey.new(register: [Asset], sweeps: [Sweep]) -> Survey fails DuplicateT
   }
 
   var survey = Survey {}
-  for at, asset in register {
-    invariant survey.register() == register[..at] and survey.all_sweeps().is_empty()
-    invariant has_distinct_tags(register[..at])
-    invariant every row in 0..at { survey.tags_of(row) == [register[row].tag] }
+  for done, asset in register {
+    invariant survey.register() == register[..done] and survey.all_sweeps().is_empty()
+    invariant has_distinct_tags(register[..done])
+    invariant every row in 0..done { survey.tags_of(row) == [register[row].tag] }
 
     survey.add_asset(asset)
   }
 
-  for at, sweep in sweeps {
-    invariant survey.register() == register and survey.all_sweeps() == sweeps[..at]
+  for position, sweep in sweeps {
+    invariant survey.register() == register and survey.all_sweeps() == sweeps[..position]
 
     survey.add_sweep(sweep)
   }
@@ -260,24 +270,25 @@ fn Survey.add_sweep(edit self, sweep: Sweep) {
   add_reader(edit @readers, sweep.tags, position)
 }
 
-fn add_reader(edit readers: Map<Text, List<Size>>, tags: [Text], position: Size) {
+fn add_reader(edit readers: Map<Text, List<Size>>, tags: [Text], newest: Size) {
   claim every tag: Text {
-    every at: Size {
-      has_reader(readers, tag, at)
-        == (has_reader(old readers, tag, at) or (at == position and tags.has(tag)))
+    every position: Size {
+      has_reader(readers, tag, position)
+        == (has_reader(old readers, tag, position) or (position == newest and tags.has(tag)))
     }
   }
 
   for done, tag in tags {
     invariant every other: Text {
-      every at: Size {
-        has_reader(readers, other, at)
-          == (has_reader(old readers, other, at) or (at == position and tags[..done].has(other)))
+      every position: Size {
+        has_reader(readers, other, position)
+          == (has_reader(old readers, other, position)
+            or (position == newest and tags[..done].has(other)))
       }
     }
 
     edit positions = readers.get_or_insert(tag, [])
-    if positions.last() != position { positions.push(position) }
+    if positions.last() != newest { positions.push(newest) }
   }
 }
 
@@ -337,11 +348,11 @@ fn Survey.mark_newly_covered(self, sweep: Sweep, edit rows: BitSet) {
 
     spec earlier = rows
     members = @homes.members_of(room)
-    for at, asset in members {
+    for at, id in members {
       invariant @only_gains(rows, earlier)
       invariant every i in 0..at { rows.has(@assets.position_of(members[i])) }
 
-      rows.add(@assets.position_of(asset))
+      rows.add(@assets.position_of(id))
     }
   }
 
@@ -438,9 +449,9 @@ fn Survey.row_was_read(self, row: Size) -> Bool {
   claim result == was_read(@tags_of(row), @all_sweeps())
 
   for tag in @tag_index.tags_of(row) {
-    if @readers_of(tag).first() is some(at) {
+    if @readers_of(tag).first() is some(position) {
       // This step keeps an importer's proof short, which test/importer.sh explains and checks.
-      prove reads_any(@all_sweeps()[at], @tags_of(row))
+      prove reads_any(@all_sweeps()[position], @tags_of(row))
       return true
     }
   }
@@ -454,12 +465,12 @@ fn Survey.row_was_read_in(self, room: Id<Room>, row: Size) -> Bool {
   claim result == was_read_in(@rooms.at(room).name, @tags_of(row), @all_sweeps())
 
   // This step keeps an importer's proof short, which test/importer.sh explains and checks.
-  prove every at, sweep in @sweeps.values {
-    @covers.has(@sweeps.id_at(at), room) == sweep.rooms.has(@rooms.at(room).name)
+  prove every position, sweep in @sweeps.values {
+    @covers.has(@sweeps.id_at(position), room) == sweep.rooms.has(@rooms.at(room).name)
   }
 
   @tag_index.tags_of(row)
-    .any(tag => @readers_of(tag).any(at => @covers.has(@sweeps.id_at(at), room)))
+    .any(tag => @readers_of(tag).any(position => @covers.has(@sweeps.id_at(position), room)))
 }
 
 // Returns a finding for each asset, in the register's order.
@@ -494,15 +505,17 @@ pub fn Survey.sweeps_that_read(self, tag: Str) -> List<read Sweep> {
 
 // Returns the positions of the sweeps that read any of a row's tags, once each and in order.
 fn Survey.readers_of_row(self, row: Size) -> List<Size> {
-  claim every at: Size {
-    result.has(at) == (at < @all_sweeps().size and reads_any(@all_sweeps()[at], @tags_of(row)))
+  claim every position: Size {
+    result.has(position)
+      == (position < @all_sweeps().size and reads_any(@all_sweeps()[position], @tags_of(row)))
   }
 
   tags = @tag_index.tags_of(row)
   var positions = List<Size>()
   for done, tag in tags {
-    invariant every at: Size {
-      positions.has(at) == (at < @all_sweeps().size and reads_any(@all_sweeps()[at], tags[..done]))
+    invariant every position: Size {
+      positions.has(position)
+        == (position < @all_sweeps().size and reads_any(@all_sweeps()[position], tags[..done]))
     }
 
     positions.extend(@readers_of(tag))

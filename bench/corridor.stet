@@ -1,12 +1,11 @@
 // Retags the 100 assets of a lab, and then reads them from the corridor 20,000 times.
 
 import assetsweep { Asset, Sweep }
+import ./checks { TooSlow, WrongAnswer }
 
 const asset_count = 100
 const sweep_count = 20_000
-
-data WrongAnswer { about: Text }
-data TooSlow { time: Duration, sweeps_done: Int }
+const limit = 2s
 
 // The lab is swept again, for the new tags, after this many of the corridor's sweeps.
 fn run(lab_after: Int) {
@@ -25,7 +24,7 @@ fn run(lab_after: Int) {
     _ = reconciliation.add_sweeps(corridor)
 
     time = Clock.monotonic() - started
-    if time > 2s { fail TooSlow { time, sweeps_done: n + 1 } }
+    if time > limit { fail TooSlow { about: "{n + 1} sweeps", time, limit } }
   }
 
   Console.print("adding took {Clock.monotonic() - started}")

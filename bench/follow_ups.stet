@@ -1,20 +1,12 @@
 // Walks a million assets again in small sweeps, and fires and withdraws after each one.
 
 import assetsweep { Asset, Reconciliation, Sweep }
+import ./checks { Counter, OpenTickets, TooSlow, WrongAnswer }
 
 const asset_count = 1_000_000
 const room_count = 20_000
 const follow_up_count = 1_000
-
-shared type Counter { count: Int = 0 }
-
-fn Counter.add(edit self, amount: Int) { @count += amount }
-fn Counter.total(self) -> Int { @count }
-
-shared port OpenTickets = Counter { add, total }
-
-data WrongAnswer { about: Text }
-data TooSlow { time: Duration }
+const limit = 10s
 
 // Half of the assets share one warehouse, and the rest are 25 to a room.
 fn room_of(number: Int) -> Text {
@@ -75,7 +67,7 @@ fn main() {
   }
 
   Console.print("adding took {adding}, and firing and withdrawing took {acting}")
-  if adding > 10s { fail TooSlow { time: adding } }
+  if adding > limit { fail TooSlow { about: "adding", time: adding, limit } }
 
   // The whole warehouse changes, with 20 assets of each even room and all 25 of each odd one.
   if change_count != asset_count / 2 + follow_up_count / 2 * (20 + 25) {

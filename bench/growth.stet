@@ -2,6 +2,7 @@
 // call is timed in a small audit and in a large one.
 
 import assetsweep { Asset, Reconciliation, Status, Sweep }
+import ./checks { TooSlow }
 
 const batch_count = 5
 const batch_size = 40
@@ -12,10 +13,9 @@ const past_sweep_count = 5_000
 // The large audits are hundreds of times the small ones, so this leaves room for slower memory.
 const max_slowdown = 10
 
-data TooSlow { about: Text, small: Duration, large: Duration }
-
 fn compare(about: Text, small: Duration, large: Duration) {
-  if large > small * max_slowdown + 200us { fail TooSlow { about, small, large } }
+  limit = small * max_slowdown + 200us
+  if large > limit { fail TooSlow { about, time: large, limit } }
 }
 
 // Returns the time of the fastest batch, which is the one that other work disturbed least.

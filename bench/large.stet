@@ -2,18 +2,10 @@
 
 import assetsweep { Asset, Status, Sweep, Unfinished }
 import tasks
+import ./checks { Counter, OpenTickets, WrongAnswer }
 
 const asset_count = 1_000_000
 const room_count = 20_000
-
-shared type Counter { count: Int = 0 }
-
-fn Counter.add(edit self) { @count += 1 }
-fn Counter.total(self) -> Int { @count }
-
-shared port Tickets = Counter { add, total }
-
-data WrongAnswer { about: Text }
 
 // The status that the sweeps below are made to give an asset.
 fn intended(number: Int) -> Status { Status.all[number % 4] }
@@ -75,8 +67,8 @@ fn main() {
 
   if waiting != asset_count / 4 { fail WrongAnswer { about: "the number waiting" } }
 
-  with Tickets = Counter {} {
-    reconciliation.fire(actions => actions.add("ticket", _ => Tickets.add()))
-    if Tickets.total() != asset_count / 4 { fail WrongAnswer { about: "tickets" } }
+  with OpenTickets = Counter {} {
+    reconciliation.fire(actions => actions.add("ticket", _ => OpenTickets.add(1)))
+    if OpenTickets.total() != asset_count / 4 { fail WrongAnswer { about: "tickets" } }
   }
 }

@@ -4,6 +4,7 @@
 # The proofs are fresh, since an importer's machine has none of ours in its cache.
 set -e
 package=$(cd "$(dirname "$0")/.." && pwd)
+. "$package/test/new_importer.sh"
 folder=$(mktemp -d)
 trap 'rm -r "$folder"' EXIT
 cd "$folder"
@@ -18,15 +19,9 @@ awk '
 test "$(echo *.stet)" = "1.stet 2.stet 3.stet"
 
 for number in 1 2 3; do
-  stet new "app$number" tool > /dev/null
-  (
-    cd "app$number"
-    stet add "$package" local/assetsweep > /dev/null
-    echo "  may use tasks" >> package.stet
-    rm -r src/* test
-    cp "../$number.stet" src/main.stet
-    stet prove --thorough --fresh
-    stet release -o out/app
-    out/app | diff "../$number.txt" -
-  )
+  new_importer "$package" "$folder/app$number"
+  cp "../$number.stet" src/main.stet
+  stet prove --thorough --fresh
+  stet release -o out/app
+  out/app | diff "../$number.txt" -
 done

@@ -8,13 +8,10 @@
 # step, an invariant or a claim on its helper, to state the fact that the prover was searching for.
 set -e
 package=$(pwd)
+. "$package/test/new_importer.sh"
 folder=$(mktemp -d)
 trap 'rm -r "$folder"' EXIT
-cd "$folder"
-stet new . tool > /dev/null
-stet add "$package" local/assetsweep > /dev/null
-echo "  may use tasks" >> package.stet
-rm -r src/* test
+new_importer "$package" "$folder/app"
 cat > src/main.stet <<'END'
 import local/assetsweep { Asset, Sweep }
 
@@ -33,7 +30,7 @@ fn main() {
 END
 
 # A call that's added to the package has to be added above.
-for call in $(sed -n 's/^pub fn \(Reconciliation\.\)\{0,1\}\([a-z_]*\).*/\2/p' "$package/assetsweep.stet"); do
+for call in $(sed -n 's/^pub fn \(Reconciliation\.\)\{0,1\}\([a-z_]*\).*/\2/p' "$package/assetsweep.stet" "$package/firing.stet"); do
   grep -q "\.$call(" src/main.stet || { echo "the program doesn't call $call"; exit 1; }
 done
 

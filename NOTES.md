@@ -16,7 +16,6 @@
 13. A retag changes no other asset's status, and a refused one changes nothing at all.
 
 ## Other rules
-- There's no list of valid rooms. A sweep may cover one that has no assets, such as a corridor.
 - Two sweeps may have the same name. A sweep, room or tag that's given twice changes no status.
 - A sweep that covered no room still counts as having read its tags.
 - `add_sweeps` doesn't report a status that an asset only passed through, between two of that call's sweeps.

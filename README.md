@@ -1,8 +1,10 @@
 # assetsweep
-A Stet package that reconciles an asset register with the tags read by overlapping audit sweeps, and fires your actions, such as opening a ticket, for the assets that are missing. It takes follow-up sweeps and new tags too, and withdraws those actions for the assets that turn up.
+Facilities teams audit their equipment by walking rooms with handheld tag readers. Each walk is a *sweep*. Sweeps overlap, because a reader in a corridor also catches the tags behind the doors, so an asset that one sweep missed may well have been read by another.
+
+This Stet package merges the sweeps with the *register*, which lists each asset and its recorded room. It tells you which assets are found, misplaced, missing or unchecked, and fires your actions, such as opening a ticket, for just the missing ones. It also takes follow-up sweeps and new tags, and withdraws those actions for the assets that turn up.
 
 ## Using it
-Add it to your program with `stet add DIR local/assetsweep`. To fire or withdraw actions, also put `may use tasks` on an indented line below its entry in your package.stet.
+Add it to your program with `stet add DIR local/assetsweep`, where DIR is this folder. To fire or withdraw actions, also put `may use tasks` on an indented line below its entry in your package.stet. Then save this as your src/main.stet, and `stet run` prints the text below it.
 
 ```stet
 import local/assetsweep { Asset, Sweep }
@@ -35,7 +37,7 @@ drill: missing
 please look for drill
 ```
 
-demo/main.stet is a longer example, with every status and an action that fails.
+demo/main.stet is a longer example, with every status and an action that fails. This table gives an asset's status, and the next lists the calls.
 
 | Did a sweep cover its room? | Which sweeps read its tag? | Status |
 |-|-|-|
@@ -57,10 +59,8 @@ demo/main.stet is a longer example, with every status and an action that fails.
 | `.retag(tag, new_tag)` | Gives an asset a new tag, or undoes its retags back to an earlier one. It returns the asset's change of status, or none. It fails with `NoSuchAsset` or `TagInUse`. |
 | `.withdraw(withdrawals => …)` | Tries the withdrawals that you add, in order, for each asset that had their actions and is no longer missing. |
 
-Tags and rooms are compared exactly, so give them the same case and spacing in the register and the sweeps.
-
 ### Firing
-An action is known by its name, compared exactly, and each name is tried at most once for each missing asset. So you can open tickets in one call of `fire` and notify custodians in a later one. A call tries just those of its own actions that are still untried, asset by asset, in the order that it added them. One that adds two actions with one name fails with `DuplicateAction`, and runs nothing.
+An action is known by its name, compared exactly, and each name is tried at most once for each missing asset. So you can open tickets in one call of `fire` and notify custodians in a later one. A call tries just those of its own actions that are still untried, asset by asset, in the order that it added them. One that adds two actions with one name fails with `DuplicateAction`, which has the first name to be repeated, and runs nothing.
 
 An action may use ports, wait and fail. It counts as tried once it starts. A failure holds up no other action, and isn't retried. Once it has tried them all, `fire` fails with `Unfinished`, which lists that call's failures.
 
@@ -73,8 +73,6 @@ actions.add("ticket", asset => as_cleanup(() => open_ticket(asset)))
 ```
 
 If it needs longer, a program can give it a time limit of its own, with `tasks.uncanceled(30s, () => open_ticket(asset))`. Either way, `fire` returns that much later, and starts nothing more. If that's over 5 s late, Stet logs a warning about `yield_now`, which is harmless here.
-
-Other tasks may run between two actions, even if yours never wait. So `fire` counts as a wait, and can't be called inside a shared value's method.
 
 ### Walking again
 Here's a whole round: fire, list the rooms, add sweeps, withdraw, and fire again.
@@ -129,12 +127,12 @@ open a ticket for drill
 
 After `add_sweeps`, every answer is the one that reconciling all the sweeps at once would give, counting a read of an asset's earlier tag as one of its present tag. It runs no action, can't fail, and forgets nothing that was tried, so the pump gets no second ticket. `fire` then serves the assets that are missing now.
 
-Add a withdrawal under the name of the action that it undoes. It's *due* for an asset that's no longer missing, if that action was tried for it and the withdrawal hasn't been. An action that failed or was cut off counts as tried, so expect to be asked to close a ticket that was never opened. A name that was never fired isn't an error, and nothing is due for it.
+Add a withdrawal under the name of the action that it undoes. It's *due* for an asset that's no longer missing, if that action was tried for it and the withdrawal hasn't been. An action that failed or was cut off counts as tried, so expect to be asked to close a ticket that was never opened.
 
 A withdrawal is given the asset's present status, `:found` or `:misplaced`. It's tried only once, even if a misplaced asset is found later. All that's said under Firing holds for withdrawals too, with the same failures. There, `waiting` counts the assets with one of that call's withdrawals still due.
 
-### Replacing a label
-When an asset gets a new label, call `retag` with its present tag and the new one. Here the scope's label is torn, and the auditor has stuck on N1 and scanned that.
+### Replacing a tag
+When an asset gets a new tag, call `retag` with its present tag and the new one. Here the scope's tag is torn, and the auditor has stuck on N1 and scanned that.
 
 ```stet
 import local/assetsweep { Asset, Sweep }
@@ -171,68 +169,59 @@ The asset keeps its place, its room, its custodian and all that was tried for it
 
 **To undo a mistaken retag, give the asset its earlier tag back.** That undoes every retag that it has had since. The undone tags were never really its own, so they're free again, and unknown if a sweep read them. Its status goes by the tags that remain, so it can be missing again, and `retag` returns that change. An undo runs nothing, and forgets nothing that was fired or withdrawn.
 
-These rules have three limits:
-- Going back to an earlier tag always means an undo. If an asset really does get an old label back, the reads of the labels in between stop counting for it.
+## Limits
+**What you give it**
+- Tags and rooms are compared exactly, so give them the same case and spacing everywhere. There's no list of valid rooms, since a sweep may cover one that has no assets, such as a corridor. So a misspelled room isn't an error, and leaves the real one uncovered.
+- An empty tag counts as a tag, so drop the blank lines from a reader's file. Otherwise one would count as a read of an asset whose tag was left empty, and hide its loss.
+
+**Restarts**
+- A `Reconciliation` lives in memory, and can't be saved or copied. Calling `reconcile` again, as after a restart, makes a new one that fires afresh.
+- The new one knows no earlier tags either, so an asset that was read only under one of those can be missing. To avoid that, start from the original register and repeat your retags.
+
+**Actions and withdrawals**
+- A failed attempt is reported once and never retried, so the next call can succeed with a ticket still unopened.
+- A failure keeps only its text. If you need more, catch it inside your action.
+- An action's panic isn't caught. If one panics or never returns, the rest aren't run and no failure is reported.
+- A withdrawal with a misspelled name succeeds and closes nothing, since nothing is due for a name that was never fired.
+- Other tasks may run between two actions, even if yours never wait. So `fire` and `withdraw` count as waits, and can't be called inside a shared value's method.
+
+**Retags**
+- Going back to an earlier tag always means an undo. If an asset really does get an old tag back, the reads of the tags in between stop counting for it.
 - Two assets can't swap tags, even by way of a spare one, since each keeps the tag that it had.
+- A withdrawal is given the asset's present tag, and isn't told the one that its ticket was opened under.
 - A withdrawn ticket isn't opened again, even if an undo makes its asset missing again. So look for `:missing` in the change that `retag` returns, and follow that up yourself.
 
-### Limits
-"At most once" is for one `Reconciliation`, which lives in memory and can't be copied. Calling `reconcile` again, as after a restart, makes a new one that fires afresh.
-
-In an optimized build:
-- A million assets and 20,000 sweeps take about 2 s and 670 MB (bench/large.stet).
-- Adding 1,000 sweeps of 25 tags to a million assets, one by one, takes about 0.1 s in all (bench/follow_ups.stet). `rooms_to_walk` reads every asset each time.
-- Retagging 10,000 of a million assets, each read by three sweeps, takes about 10 ms in all (bench/relabeling.stet). A retag looks only at that asset's tags and their readers, so it takes about 1 µs there, and about 50 µs for a misplaced asset that 20,000 sweeps have read.
-- Retags don't slow down later sweeps. Adding 20,000 that each read 100 retagged assets takes about 0.1 s in all (bench/corridor.stet).
-
-A development build, which `stet run` makes, checks a whole idmap each time that it grows. So its time is quadratic: under a second for 10,000 assets, and about 5 s for 80,000.
+**Size and speed**
+- In an optimized build, a million assets and 20,000 sweeps take up to about 2 s and 670 MB. At that size, adding 1,000 sweeps of 25 tags takes about 0.1 s in all, and 10,000 retags take about 10 ms.
+- A retag looks only at that asset's tags and the sweeps that read them, and doesn't slow down later sweeps. `rooms_to_walk` reads every asset each time.
+- A development build, which `stet run` makes, takes quadratic time: under a second for 10,000 assets, and about 5 s for 80,000.
 
 ## What's proved
-These are about one `Reconciliation`. A new one, as after a restart, knows nothing of what was fired, or of which tags an asset used to have. For actions and withdrawals, what's proved is which are tried, and when. That trying one calls your function is only tested.
+SPEC.md's four rules are proved for every register and every series of calls on one `Reconciliation`:
+1. An asset is reported missing exactly when a sweep covered its room and no sweep anywhere read its present tag or an earlier one.
+2. An asset that any sweep read is never reported missing, unless you undo the retag that gave it the tag that was read.
+3. An asset whose room no sweep covered is reported as unchecked.
+4. Each action is tried at most once for an asset, and only while that asset is missing.
 
-- A register is refused exactly when it has a tag twice, and the refusal names such a tag. Otherwise each asset is reported once, in the register's order, with the status in the table under Using it.
-- `assets(status)` has just the assets with that status, in the register's order.
-- `sweeps_that_read` has just the sweeps that read any tag of the asset with that present tag, whatever its status, and none for any other tag. `unknown_tags` has just the tags that some sweep read and that are no asset's present or earlier tag, once each.
-- `rooms_to_walk` has just the rooms with missing or unchecked assets, once each, with those assets in the register's order. They're ordered by how many they have, and then by their first row in the register.
-- The statuses, readers, unknown tags and rooms to walk go only by the register, each asset's tags and the sweeps. So it doesn't matter how the sweeps are split among calls, or whether they're added before a retag or after. Firing and withdrawing change none of the answers.
-- `add_sweeps` returns just the assets whose status differs, once each, in the register's order, with the old and new status. It never makes a found or misplaced asset missing or unchecked.
-- No tag, present or earlier, belongs to two assets at once. A retag is refused exactly when no asset has the present tag, or else the new one is another's, present or earlier, and the refusal says which and names that tag. One that's refused, or gives an asset its own tag, changes nothing at all.
-- Any other retag gives the asset its new tag, and keeps its place, room and custodian. It changes no other asset or its status, and returns a change exactly when this one's status differs.
-- The asset keeps its earlier tags, unless it's given one of them. Then it loses just those that came after. Nothing else changes an asset's tags.
-- An asset's status is the one in the table, counting the reads of all its tags. So it's missing exactly when its room was covered and no sweep read its present tag or an earlier one.
-- An asset that a sweep read can become missing only by an undo of its own retags.
-- Adding sweeps and retagging run no action or withdrawal, and forget none that was tried.
-- An action is tried only for assets that are missing at that moment, and never twice for one, whatever calls are made, sweeps are added and tags are changed or undone.
-- A withdrawal is tried only for a found or misplaced asset that its action was tried for, and never twice for one.
-- An action or withdrawal counts as tried only for the assets that it started for, so a cancel loses none that hadn't started. They're tried only inside `fire` and `withdraw`.
+So are these:
+- A register is refused exactly when it has a tag twice. Otherwise each asset is reported once, in order, with the status in the table above, however the sweeps are split among calls.
+- `assets` and `rooms_to_walk` return just what the table of calls says, and so do `sweeps_that_read` and `unknown_tags`, apart from what's only tested below. `add_sweeps` and `retag` return just the changes that they made.
+- No tag, present or earlier, belongs to two assets. A retag is refused, made or undone as described above, and changes no other asset. One that's refused changes nothing.
+- A withdrawal is tried at most once for an asset, and only for a found or misplaced one that its action was tried for.
+- `fire` and `withdraw` are refused exactly when they repeat a name. Otherwise they try all that's due, in order, until they see a cancel, and use up nothing that they didn't start. They then fail exactly when an attempt failed or an asset is left waiting, and report just those failures and that number.
 
-These hold for `withdraw` and its withdrawals as they do for `fire`:
-- Adding an action keeps those before it. A call tries only its own actions, in the register's order and then in the order they were added, and passes over none that's due.
-- A call looks for a cancel before each action, and starts none once it has seen one. Unless the call is refused, nothing else leaves an asset waiting.
-- A call is refused exactly when two of its actions have one name. The refusal gives the first name to be added a second time, and nothing is tried or used up.
-- Any other call fails exactly when one of its attempts failed, or an asset is left waiting for one of its actions. `Unfinished` then has just that call's failures, in order, and `waiting` is exactly the number of waiting assets. So when a call succeeds, none of its actions is still due for any asset.
+The compiler also checks that actions are tried only inside `fire` and `withdraw`, and that only `reconcile` starts a fresh record of what was tried.
 
-## What the compiler enforces
-- A `Reconciliation` can't be copied, and nor can its record of what was fired and withdrawn.
-- `add_sweeps` can't fail. Neither it nor `retag` can wait or use a port.
-- Only `reconcile` starts a fresh record. So a function in assetsweep.stet that resets a `Reconciliation`, or builds a second from its fields with an empty record, doesn't compile. test/no_copy.sh and test/no_reset.sh try these.
-
-## Where the proofs stop
-- They count *attempts*, which are calls of `Actions.attempt`, since a claim can't name the calls of a stored function. Noticing a cancel, which is the one line of `should_stop`, is only tested.
-- They don't cover what your actions do. If one panics or never returns, the rest aren't run and no failure is reported.
-- Those about `add`, `fire` and `withdraw` are made for the actions and withdrawals in this project. They don't count what an action does by calling `fire` or `withdraw` on another `Reconciliation`.
-- Any public method on `edit self` that's added later has to record just what it tries, and try nothing twice. But new code in the package could still lose a record on purpose: by putting another reconciliation's in its place, such as one from a fresh call of `reconcile`, or by giving tally.stet a second way to make one. None does today, and callers can't.
-- They assume the claims of Stet's standard library, such as idmap's, and those of bitset.
+The proofs assume the claims of Stet's standard library and of bitset. Those about firing and withdrawing are made with this project's own actions, and don't cover what yours do, such as firing another `Reconciliation`. The package calls `panic` in three places, each on a lookup that's proved to succeed.
 
 ## What's only tested
-- That the actions and withdrawals that you add are the ones that `fire` and `withdraw` go through. Also that an attempt calls its function once, with the asset and for a withdrawal its status, and reports its failure under the right tag and name. That's tested against a plain list of attempts, with cancels, and when calls and replies are lost.
-- That a deadline, or a cancel from another task, is noticed, and not before it happens, even if no action waits.
-- That `as_cleanup` and `tasks.uncanceled` let an action finish past a deadline.
-- The order of `sweeps_that_read` and `unknown_tags`, and that a sweep is listed once each time it was given. Both are compared with a plain search, and after adding sweeps or retagging, with reconciling them all at once. A sweep that read two of an asset's tags is listed once.
-- The text of the failures.
-- That a million assets get the right answers, and that small sweeps and retags stay quick as an audit grows (bench/growth.stet).
-- That a program which imports the package can be proved and released. It has to prove some of the package's claims again, without proofs/found/. test/importer.sh tries one that makes every call. slow/readme.sh, which `stet test` doesn't run, releases the three programs above and checks what they print.
+- The actions and withdrawals that you add are the ones that are tried. Trying one calls your function once, with the right asset and status, and reports its failure under the right tag and name.
+- A deadline or a cancel is noticed, and not before it happens. `as_cleanup` and `tasks.uncanceled` let an action finish past one.
+- `sweeps_that_read` and `unknown_tags` are in the right order, and a sweep is listed once for each time that it was given.
+- The failures have the right text, and small calls stay quick as an audit grows.
+- A program that imports the package can be proved and released.
 
-## What's checked at run time
-- That an asset is linked to its room, as its status is worked out. Every asset is proved to have that link.
-- That an attempt's action and asset exist. That's proved of every call too. These are the package's only calls of `panic`.
+## Working on it
+Start with assetsweep.stet, which has the public calls and their claims. Each other file begins by saying what it's for. The tests are in tests/, and what they share is in tests/helpers/.
+
+To check a change, run `stet prove --thorough`, and then `stet test --thorough --scripts`, which also runs the programs in bench/ and releases an importer. Run slow/readme.sh by hand. It releases the three programs above, and checks what they print.

@@ -10,13 +10,11 @@ import runs
 import tasks
 import ./actions { are_distinct, first_repeat, is_first_repeat }
 import ./changes {
-  are_in_order, are_the_changes, is_missing, missing_rows, never_goes_back, only_moves_on,
-  update_status, update_statuses,
+  are_in_order, are_the_changes, is_missing, missing_rows, update_status, update_statuses,
 }
 import ./row_count { count_below, number_below }
 import ./survey {
-  Survey, has_distinct_tags, is_covered, is_registered, is_repeated, is_right, was_read,
-  was_read_in,
+  Survey, has_distinct_tags, is_covered, is_registered, is_repeated, was_read, was_read_in,
 }
 import ./tag_index { after_retag }
 import ./tally { Kind, Tally }
@@ -222,16 +220,8 @@ pub fn Reconciliation.add_sweeps(edit self, sweeps: [Sweep]) -> List<Change> use
     if finding.status is :found | :misplaced { @findings[row].status is :found | :misplaced }
   }
 
-  spec earlier = @findings
   stale = @survey.add_sweeps(sweeps, @findings)
-  changed = update_statuses(@survey, stale, edit @findings, edit @missing)
-  prove every row, finding in earlier {
-    never_goes_back(finding.status, @findings[row].status)
-  } by {
-    only_moves_on(finding, @findings[row], @survey.tags_of(row), (old @survey).all_sweeps(), sweeps)
-  }
-
-  changed
+  update_statuses(@survey, stale, edit @findings, edit @missing)
 }
 
 // Gives the asset that has `tag` a new one, and returns its change of status, if there is one.

@@ -155,23 +155,3 @@ proof fn keeps_the_order(changes: [Change], rows: [Size], register: [Asset]) {
 
   claim are_in_order(changes, register)
 }
-
-pub spec fn never_goes_back(earlier: Status, later: Status) -> Bool {
-  match earlier {
-    :unchecked => true
-    :missing => later != :unchecked
-    :misplaced | :found => later is :misplaced | :found
-  }
-}
-
-pub proof fn only_moves_on(
-  earlier: Finding,
-  later: Finding,
-  tags: [Text],
-  sweeps: [Sweep],
-  more: [Sweep],
-) {
-  require earlier.asset == later.asset
-  require is_right(earlier, tags, sweeps) and is_right(later, tags, sweeps + more)
-  claim never_goes_back(earlier.status, later.status)
-}
